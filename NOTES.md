@@ -1,0 +1,20 @@
+# Notes
+
+## Open questions
+- **Does the second goal glow too?** "The first to pass between the posts sets that goal glowing"
+  could mean one goal in a match. Here each goal is lit by its own first mushroom, so both glow in
+  the end.
+- **What if the ring lies along the chalk?** A spore at the very center of a chalk circle makes a
+  ring that covers it for an instant and never crosses it. Here that circle gets no mushrooms.
+- **How exact is "exactly"?** An SVG animation moves in straight steps between keyframes. Here the
+  steps keep within a millimeter of the ring and the chalk, on a pitch 105 meters long.
+
+## What must always hold
+1. Every mushroom stands on both the ring and the chalk, at every moment.
+2. Every crossing of ring and chalk has its mushroom, and only one.
+3. When the ring first touches a line, one ruby and one amber mushroom set off, and no mushroom
+   changes color as it runs along a line or turns a corner.
+4. A goal starts to glow when the first mushroom passes between its posts, and never before.
+5. The ring widens steadily and clears the farthest corner before the next spore wakes, so the loop
+   has no jump.
+6. The same seed and spore always give the same window.
