@@ -1,0 +1,25 @@
+// Points and strokes. Lengths are in millimeters, with x to the right and y down.
+import vectors { Vec2 }
+
+pub type Point = Vec2<F64>
+
+pub fn point(x: F64, y: F64) -> Point { vectors.vec2(x, y) }
+
+pub fn distance(a: Point, b: Point) -> F64 { (a - b).length() }
+
+// Returns the direction of a vector that isn't zero.
+pub fn unit(vector: Point) -> Point { vector / vector.length() }
+
+// A straight line or, if it has a center, the shorter arc around that. An arc is always less than
+// a half circle, so its ends say which way it bends.
+pub data Stroke { from: Point, to: Point, center: Point? = none }
+
+// Returns the point halfway along the stroke.
+pub fn Stroke.middle(self) -> Point {
+  halfway = (@from + @to) / 2
+  center = @center else return halfway
+  center + unit(halfway - center) * distance(@from, center)
+}
+
+expect Stroke { from: point(0, 0), to: point(4, 2) }.middle() == point(2, 1)
+expect Stroke { from: point(3, 4), to: point(3, -4), center: point(0, 0) }.middle() == point(5, 0)

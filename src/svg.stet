@@ -1,0 +1,20 @@
+// The pieces of SVG syntax. Nothing is escaped, since a window holds only numbers and the
+// program's own words.
+import ./geometry { Point, Stroke, distance }
+
+// Writes a length to a tenth of a millimeter.
+pub fn number(value: F64) -> Text { "{value.round_to(1)}" }
+
+pub fn pair(at: Point) -> Text { "{number(at.x)},{number(at.y)}" }
+
+// Returns the `d` of a path that draws these strokes.
+pub fn path_of(strokes: [Stroke]) -> Text {
+  strokes.map(stroke => "M{pair(stroke.from)}{course(stroke)}{pair(stroke.to)}").join("")
+}
+
+fn course(stroke: Stroke) -> Text {
+  center = stroke.center else return "L"
+  radius = number(distance(stroke.from, center))
+  is_clockwise = (stroke.from - center).cross(stroke.to - center) > 0
+  "A{radius},{radius} 0 0 {if is_clockwise { 1 } else { 0 }} "
+}

@@ -1,0 +1,11 @@
+import ./geometry { point }
+
+expect number(1200) == "1200"
+expect number(7312.4893) == "7312.5"
+
+test "an arc bends the same way whichever end it's drawn from" {
+  (east, south, center) = (point(5, 0), point(0, 5), point(0, 0))
+  expect path_of([Stroke { from: east, to: south }]) == "M5,0L0,5"
+  expect path_of([Stroke { from: east, to: south, center }]) == "M5,0A5,5 0 0 1 0,5"
+  expect path_of([Stroke { from: south, to: east, center }]) == "M0,5A5,5 0 0 0 5,0"
+}
