@@ -22,3 +22,25 @@ test "a window that can't be saved is reported" with scenarios {
     }
   })
 }
+
+test "a seed always gives the same game, and another seed gives another" with scenarios {
+  with_tool(() => {
+    expect run_command("--seed 7") == run_command("--seed 7")
+    expect run_command("--seed 7").stdout != run_command("--seed 8").stdout
+    expect run_command("") == run_command("--seed 1")
+  })
+}
+
+test "--spore places the spore, whatever the seed" with scenarios {
+  with_tool(() => {
+    expect run_command("--seed 7 --spore 30,20.5").stdout.contains("cx=\"30000\" cy=\"20500\"")
+  })
+}
+
+test "a spore off the pitch is refused, and nothing is saved" with scenarios {
+  with_tool(() => {
+    refused = run_command("--spore 106,3 --out old.svg")
+    expect refused.exit_code == 2 and refused.stderr.contains("top left corner to 105,68")
+    expect read_file("old.svg") == "an earlier window"
+  })
+}

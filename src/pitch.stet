@@ -4,6 +4,9 @@ import ./geometry { Point, Stroke, point }
 pub const length = 105_000
 pub const width = 68_000
 
+// The grass outside the lines.
+pub const apron = 5000
+
 pub const center_spot: Point = point(F64(length) / 2, F64(width) / 2)
 pub const circle_radius: F64 = 9150
 pub const penalty_distance: F64 = 11_000

@@ -1,0 +1,31 @@
+import ./geometry { distance, point }
+import ./player { attribute, of_class, track, tracks }
+
+test "a browser accepts every animation, and they all loop together" (spore: Spore) {
+  for found in tracks(draw(spore)) {
+    expect found.seconds == F64(Ring(spore).seconds)
+    expect found.times.size == found.values.size
+    expect found.times.first() == 0.0 and found.times.last() == 1.0
+    for i in 1..found.times.size { expect found.times[i - 1] <= found.times[i] }
+  }
+}
+
+test "the ring widens steadily from the spore until it's past every corner" (spore: Spore) {
+  [circle] = of_class(draw(spore), "ring") else panic("there's one ring")
+  expect attribute(circle, "cx") == "{spore.x}" and attribute(circle, "cy") == "{spore.y}"
+
+  radius = track(circle, "r")
+  for tenth in 0..=10 * Ring(spore).seconds {
+    seconds = F64(tenth) / 10
+    expect radius.at(seconds / radius.seconds)[0].is_near(max(seconds - 1, 0) * 6000, 0.01)
+  }
+
+  for corner in [
+    point(-5000, -5000),
+    point(110_000, -5000),
+    point(-5000, 73_000),
+    point(110_000, 73_000),
+  ] {
+    expect radius.at(1)[0] > distance(corner, spore.place()) + 15_000
+  }
+}
