@@ -14,6 +14,8 @@ pub fn unit(vector: Point) -> Point { vector / vector.length() }
 // a half circle, so its ends say which way it bends.
 pub data Stroke { from: Point, to: Point, center: Point? = none }
 
+pub fn Stroke.reversed(self) -> Stroke { Stroke { ..self, from: @to, to: @from } }
+
 // Returns the point halfway along the stroke.
 pub fn Stroke.middle(self) -> Point {
   halfway = (@from + @to) / 2

@@ -1,0 +1,94 @@
+// A slow, plain model of ring and chalk, with its measurements from the Laws of the Game. It works
+// on whole lines and circles, one radius at a time, and shares no geometry with the program.
+import ./spore { Spore }
+
+pub data Place { x: F64, y: F64 }
+
+pub fn apart(a: Place, b: Place) -> F64 { (a.x - b.x).hypot(a.y - b.y) }
+
+// A line along or across the pitch, as a box with no thickness.
+data Line { left: F64, top: F64, right: F64, bottom: F64 }
+
+// The part of a circle that's on the pitch, between `left` and `right`.
+data Circle { x: F64, y: F64, radius: F64, left: F64 = 0, right: F64 = 105_000 }
+
+fn box(left: F64, top: F64, right: F64, bottom: F64) -> List<Line> {
+  [
+    Line { left, right, top, bottom: top },
+    Line { left, right, top: bottom, bottom },
+    Line { left, right: left, top, bottom },
+    Line { left: right, right, top, bottom },
+  ]
+}
+
+const lines: List<Line> = box(0, 0, 105_000, 68_000)
+  + [Line { left: 52_500, right: 52_500, top: 0, bottom: 68_000 }]
+  + box(0, 13_840, 16_500, 54_160).filter(side => side.right > 0)
+  + box(0, 24_840, 5500, 43_160).filter(side => side.right > 0)
+  + box(88_500, 13_840, 105_000, 54_160).filter(side => side.left < 105_000)
+  + box(99_500, 24_840, 105_000, 43_160).filter(side => side.left < 105_000)
+
+const circles: List<Circle> = [
+  Circle { x: 52_500, y: 34_000, radius: 9150 },
+  Circle { x: 11_000, y: 34_000, radius: 9150, left: 16_500 },
+  Circle { x: 94_000, y: 34_000, radius: 9150, right: 88_500 },
+  Circle { x: 52_500, y: 34_000, radius: 500 },
+  Circle { x: 11_000, y: 34_000, radius: 500 },
+  Circle { x: 94_000, y: 34_000, radius: 500 },
+  Circle { x: 0, y: 0, radius: 1000 },
+  Circle { x: 0, y: 68_000, radius: 1000 },
+  Circle { x: 105_000, y: 0, radius: 1000 },
+  Circle { x: 105_000, y: 68_000, radius: 1000 },
+]
+
+// Returns every point where a ring of this radius crosses the chalk.
+pub fn crossings(spore: Spore, radius: F64) -> List<Place> {
+  (x, y) = (F64(spore.x), F64(spore.y))
+  var found = List<Place>()
+
+  // If the ring misses, a square root is NaN, and so the place fails its comparisons.
+  for sign in [-1.0, 1.0] {
+    for line in lines {
+      place = if line.top == line.bottom {
+        Place { x: x + sign * (radius.powi(2) - (line.top - y).powi(2)).sqrt(), y: line.top }
+      } else {
+        Place { x: line.left, y: y + sign * (radius.powi(2) - (line.left - x).powi(2)).sqrt() }
+      }
+
+      if line.left <= place.x <= line.right and line.top <= place.y <= line.bottom {
+        found.push(place)
+      }
+    }
+
+    for circle in circles {
+      gap = (x - circle.x).hypot(y - circle.y)
+      cosine = (gap.powi(2) + circle.radius.powi(2) - radius.powi(2)) / (2 * gap * circle.radius)
+      angle = (y - circle.y).atan2(x - circle.x) + sign * cosine.acos()
+      place = Place {
+        x: circle.x + circle.radius * angle.cos(),
+        y: circle.y + circle.radius * angle.sin(),
+      }
+
+      if circle.left <= place.x <= circle.right and 0 <= place.y <= 68_000 { found.push(place) }
+    }
+  }
+
+  found
+}
+
+// Returns spores on the lines, junctions, posts and centers, and a millimeter to each side of them,
+// where events tie or nearly do.
+pub fn awkward_spores() -> List<Spore> {
+  var spores = List<Spore>()
+  for x in [0, 1000, 5500, 11_000, 16_500, 20_150, 43_350, 52_500, 94_000, 105_000] {
+    for y in [0, 1000, 13_840, 24_840, 24_850, 26_688, 30_340, 34_000, 68_000] {
+      for (right, down) in [(0, 0), (1, 0), (-1, 0), (0, 1), (0, -1), (1, 1)] {
+        if 0 <= x + right <= 105_000 and 0 <= y + down <= 68_000 {
+          spores.push(Spore { x: x + right, y: y + down })
+        }
+      }
+    }
+  }
+
+  spores
+}
