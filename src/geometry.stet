@@ -16,6 +16,16 @@ pub data Stroke { from: Point, to: Point, center: Point? = none }
 
 pub fn Stroke.reversed(self) -> Stroke { Stroke { ..self, from: @to, to: @from } }
 
+// Returns the direction in which the stroke leaves its start.
+pub fn Stroke.first_heading(self) -> Point {
+  chord = @to - @from
+  center = @center else return unit(chord)
+  tangent = unit(@from - center).perpendicular()
+  if tangent.dot(chord) > 0 { tangent } else { -tangent }
+}
+
+pub fn Stroke.last_heading(self) -> Point { -@reversed().first_heading() }
+
 // Returns the point halfway along the stroke.
 pub fn Stroke.middle(self) -> Point {
   halfway = (@from + @to) / 2
@@ -25,3 +35,9 @@ pub fn Stroke.middle(self) -> Point {
 
 expect Stroke { from: point(0, 0), to: point(4, 2) }.middle() == point(2, 1)
 expect Stroke { from: point(3, 4), to: point(3, -4), center: point(0, 0) }.middle() == point(5, 0)
+
+test "a quarter circle turns through a right angle" {
+  quarter = Stroke { from: point(5, 0), to: point(0, 5), center: point(0, 0) }
+  expect quarter.first_heading() == point(0, 1)
+  expect quarter.last_heading() == point(-1, 0)
+}

@@ -17,7 +17,7 @@ pub fn find(ring: Ring) -> List<Stroke> {
 }
 
 // Returns the runs that make up one stroke.
-pub fn along(ring: Ring, stroke: Stroke) -> List<Stroke> {
+fn along(ring: Ring, stroke: Stroke) -> List<Stroke> {
   spore = ring.spore.place()
 
   // The ring covers an arc around the spore all at once, and never crosses it.
