@@ -17,6 +17,13 @@ pub fn transform(ring: Ring, kind: Str, keys: [Keyframe]) -> Text {
   "<animateTransform attributeName=\"transform\" type=\"{kind}\" {timeline(ring, keys)}/>"
 }
 
+// Shows a hidden element from the very instant of one radius until that of another.
+pub fn shown_between(ring: Ring, from: F64, until: F64) -> Text {
+  times = "0;{key_time(ring, from)};{key_time(ring, until)};1"
+  steps = "calcMode=\"discrete\" keyTimes=\"{times}\" values=\"hidden;visible;hidden;hidden\""
+  "<animate attributeName=\"visibility\" {steps} {looping(ring)}/>"
+}
+
 fn timeline(ring: Ring, keys: [Keyframe]) -> Text {
   require keys.size > 0
 

@@ -76,6 +76,27 @@ pub fn crossings(spore: Spore, radius: F64) -> List<Place> {
   found
 }
 
+// Returns how far a place is from the nearest chalk.
+pub fn off_chalk(place: Place) -> F64 {
+  var least = F64.infinity()
+  for line in lines {
+    nearest = Place {
+      x: place.x.clamp(line.left, line.right),
+      y: place.y.clamp(line.top, line.bottom),
+    }
+
+    least = min(least, apart(place, nearest))
+  }
+
+  for circle in circles {
+    if circle.left <= place.x <= circle.right and 0 <= place.y <= 68_000 {
+      least = min(least, (apart(place, Place { x: circle.x, y: circle.y }) - circle.radius).abs())
+    }
+  }
+
+  least
+}
+
 // Returns spores on the lines, junctions, posts and centers, and a millimeter to each side of them,
 // where events tie or nearly do.
 pub fn awkward_spores() -> List<Spore> {

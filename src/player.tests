@@ -36,6 +36,10 @@ pub fn Track.step(self, progress: F64) -> Int {
   @times.partition_point(time => time <= progress) - 1
 }
 
+pub fn Track.is_visible(self, progress: F64) -> Bool {
+  @is_discrete and @values[@step(progress)] == "visible"
+}
+
 pub fn Track.at(self, progress: F64) -> List<F64> {
   step = @step(progress)
   before = numbers(@values[step])

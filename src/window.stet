@@ -1,15 +1,19 @@
 // Puts the window together, from the back to the front. One SVG unit is a millimeter of pitch.
 import ./animation { key, transform, tween }
+import ./mushrooms
+import ./palette { lead }
 import ./pitch
 import ./ring { Ring }
 import ./spore { Spore }
 import ./svg
+import ./teams
 
 // The room around the pitch.
 const margin = 10_000
 
 pub fn draw(spore: Spore) -> Text {
   fairy_ring = Ring(spore)
+  players = teams.line_up(fairy_ring)
   (width, height) = (pitch.length + 2 * margin, pitch.width + 2 * margin)
   """
     <svg xmlns="http://www.w3.org/2000/svg" viewBox="{-margin} {-margin} {width} {height}" stroke-linejoin="round">
@@ -19,6 +23,7 @@ pub fn draw(spore: Spore) -> Text {
     {chalk()}
     {widening_ring(fairy_ring)}
     {landing_spore(fairy_ring)}
+    {mushrooms.draw(fairy_ring, players)}
     </svg>
 
     """
@@ -28,7 +33,7 @@ pub fn draw(spore: Spore) -> Text {
 fn chalk() -> Text {
   """
     <defs><path id="chalk" d="{svg.path_of(pitch.chalk)}" fill="none" stroke-linecap="round"/></defs>
-    <use href="#chalk" stroke="#14110f" stroke-width="960"/>
+    <use href="#chalk" stroke="{lead}" stroke-width="960"/>
     <use href="#chalk" stroke="#f1edda" stroke-width="520"/>
     """
 }
@@ -64,7 +69,7 @@ fn landing_spore(fairy_ring: Ring) -> Text {
   """
     <g transform="translate({svg.pair(fairy_ring.spore.place())})"><g opacity="0">{fade}{fall}
     <circle r="1300" fill="#f4ffb0" fill-opacity="0.25"/>
-    <circle r="560" fill="#fffde6" stroke="#14110f" stroke-width="160"/>
+    <circle r="560" fill="#fffde6" stroke="{lead}" stroke-width="160"/>
     </g></g>
     """
 }

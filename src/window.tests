@@ -3,7 +3,9 @@ import ./player { attribute, of_class, track, tracks }
 
 test "a browser accepts every animation, and they all loop together" (spore: Spore) {
   for found in tracks(draw(spore)) {
-    expect found.seconds == F64(Ring(spore).seconds)
+    // The mushrooms' gait has a short loop of its own, which has to close.
+    is_gait = found.seconds == 0.5 and found.values.first() == found.values.last()
+    expect is_gait or found.seconds == F64(Ring(spore).seconds)
     expect found.times.size == found.values.size
     expect found.times.first() == 0.0 and found.times.last() == 1.0
     for i in 1..found.times.size { expect found.times[i - 1] <= found.times[i] }

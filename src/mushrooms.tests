@@ -1,0 +1,108 @@
+// These play the finished SVG, and compare what's on show with the model.
+import ./model { Place, apart }
+import ./player { Track, of_class, track }
+import ./spore { Spore }
+import ./window
+
+data Runner { visibility: Track, motion: Track }
+data Replay { spore: Spore, radius: Track, runners: List<Runner> }
+
+fn replay(spore: Spore) -> Replay {
+  picture = window.draw(spore)
+  Replay {
+    spore,
+    radius: track(of_class(picture, "ring")[0], "r"),
+    runners: of_class(picture, "mushroom").map(line => Runner {
+      visibility: track(line, "visibility"),
+      motion: track(line, "transform"),
+    }),
+  }
+}
+
+fn Runner.place(self, progress: F64) -> Place {
+  found = @motion.at(progress)
+  Place { x: found[0], y: found[1] }
+}
+
+fn Replay.on_show(self, progress: F64) -> List<Place> {
+  @runners.filter_map(one => if one.visibility.is_visible(progress) {
+    one.place(progress)
+  } else {
+    none
+  })
+}
+
+// Looks at every step of every mushroom: at its start, and at three moments on the way.
+fn Replay.expect_on_ring_and_chalk(self) {
+  center = Place { x: F64(@spore.x), y: F64(@spore.y) }
+  for runner in @runners {
+    times = runner.motion.times
+    for i in 1..times.size {
+      for share in [0.0, 0.25, 0.5, 0.75] {
+        progress = times[i - 1] + (times[i] - times[i - 1]) * share
+        if not runner.visibility.is_visible(progress) { continue }
+        place = runner.place(progress)
+        expect apart(place, center).is_near(@radius.at(progress)[0], 1)
+        expect model.off_chalk(place) <= 1
+      }
+    }
+  }
+}
+
+// Looks at 200 moments through the loop, and just before and after each mushroom comes or goes.
+fn Replay.expect_every_crossing_taken(self) {
+  var moments = List.filled_by(200, i => (F64(i) + 0.382) / 200)
+  for runner in @runners {
+    for time in runner.visibility.times[1..3] { moments += [time - 1.382e-6, time + 1.382e-6] }
+  }
+
+  for progress in moments {
+    // Times are written to eight places, so within that of an event the file can't be judged.
+    if @runners.any(one => one.visibility.times.any(time => time.is_near(progress, 1e-8))) {
+      continue
+    }
+
+    radius = @radius.at(progress)[0]
+    var places = @on_show(progress)
+    crossings = if radius > 0 { model.crossings(@spore, radius) } else { [] }
+    expect places.size == crossings.size
+
+    // Where the ring all but lies along the chalk, a millimeter off it is a hand's span along it.
+    for crossing in crossings {
+      nearest = places.find_min_by(place => apart(place, crossing)) else panic("they were counted")
+      expect apart(places.remove(nearest), crossing) < 200
+    }
+  }
+}
+
+test "every mushroom is on the ring and the chalk, and every crossing has one" (spore: Spore) {
+  set_time_limit(120s)
+  game = replay(spore)
+  game.expect_on_ring_and_chalk()
+  game.expect_every_crossing_taken()
+}
+
+test "that holds for spores on the markings, or a millimeter off them" {
+  set_time_limit(120s)
+  (x, y) = each(
+    (52_500, 34_000),
+    (52_501, 34_000),
+    (11_000, 34_000),
+    (11_001, 34_001),
+    (0, 0),
+    (1, 1),
+    (16_500, 26_688),
+    (0, 30_340),
+    (52_500, 24_850),
+    (105_000, 68_000),
+  )
+  game = replay(Spore { x, y })
+  game.expect_on_ring_and_chalk()
+  game.expect_every_crossing_taken()
+}
+
+test "each mushroom is drawn in its team's color" {
+  spore = Spore.from_seed(1)
+  drawn = of_class(window.draw(spore), "mushroom").map(line => player.attribute(line, "href"))
+  expect drawn == teams.line_up(Ring(spore)).map(mushroom => "#{mushroom.team.name}")
+}
