@@ -1,5 +1,6 @@
 // Puts the window together, from the back to the front. One SVG unit is a millimeter of pitch.
 import ./animation { key, transform, tween }
+import ./goals
 import ./mushrooms
 import ./palette { lead }
 import ./pitch
@@ -20,6 +21,7 @@ pub fn draw(spore: Spore) -> Text {
     <title>Mushrooms on the Touchline</title>
     <desc>A fairy ring spreads over a stained glass football pitch, from a spore at {spore}.</desc>
     <rect x="{-margin}" y="{-margin}" width="{width}" height="{height}" fill="#1c6b35"/>
+    {goals.draw(fairy_ring, players)}
     {chalk()}
     {widening_ring(fairy_ring)}
     {landing_spore(fairy_ring)}

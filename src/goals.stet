@@ -1,0 +1,116 @@
+// Decides who scores, and draws the nets and their glow.
+import ./animation { key, tween }
+import ./geometry { point }
+import ./palette { lead }
+import ./pitch { End, half_goal_width }
+import ./ring { Ring }
+import ./svg
+import ./teams { Mushroom, Team }
+
+const net_depth: F64 = 3400
+
+// Returns the first mushroom to pass between an end's posts.
+fn first_scorer(ring: Ring, end: End, mushrooms: [Mushroom]) -> Mushroom? {
+  claim (result is none) == every mushroom in mushrooms { not is_in_goal(end, mushroom) }
+  claim if result is some(scorer) {
+    is_in_goal(end, scorer) and any mushroom in mushrooms { identical(mushroom, scorer) }
+  }
+
+  // Nobody got there sooner.
+  claim if result is some(scorer) {
+    every mushroom in mushrooms {
+      not (is_in_goal(end, mushroom)
+        and ring.radius_at(mushroom.run.from) < ring.radius_at(scorer.run.from))
+    }
+  }
+
+  mushrooms
+    .filter(mushroom => is_in_goal(end, mushroom))
+    .min_by(mushroom => ring.radius_at(mushroom.run.from))
+}
+
+// The posts end strokes, so a run is wholly between them or wholly outside.
+fn is_in_goal(end: End, mushroom: Mushroom) -> Bool {
+  mouth = end.goalmouth()
+  [mushroom.run.from, mushroom.run.to].all(
+    tip => tip.x == mouth.from.x and mouth.from.y <= tip.y <= mouth.to.y
+  )
+}
+
+pub fn draw(ring: Ring, mushrooms: [Mushroom]) -> Text {
+  """
+    <defs>
+    {Team.all.map(team => blaze(team)).join("\n")}
+    </defs>
+    {End.all.map(end => goal(ring, end, mushrooms)).join("\n")}
+    """
+}
+
+// A goal is drawn with the middle of its line at the origin, and the pitch to the right.
+fn goal(ring: Ring, end: End, mushrooms: [Mushroom]) -> Text {
+  scorer = first_scorer(ring, end, mushrooms) else panic("the ring sweeps all of the goal line")
+
+  // Rivals that burst out between the posts both score, and each lights the half that it runs to.
+  tied = mushrooms.filter(other => is_in_goal(end, other) and other.run.from == scorer.run.from)
+  upper = tied.first_where(other => other.run.to.y < other.run.from.y) else scorer
+  lower = tied.first_where(other => other.run.to.y > other.run.from.y) else scorer
+
+  (scored, last) = (ring.radius_at(scorer.run.from), ring.last_radius())
+  glow = tween(ring, "opacity", [
+    key(scored, "0"),
+    key(scored + 900, "1"),
+    key(last - 7000, "1"),
+    key(last, "0"),
+  ])
+  halves = "<use href=\"#{upper.team.name}-blaze\" transform=\"scale(1,-1)\"/><use href=\"#{lower.team.name}-blaze\"/>"
+  net = "x=\"{-net_depth}\" y=\"{-half_goal_width}\" width=\"{net_depth}\" height=\"{2 * half_goal_width}\""
+  """
+    <g transform="translate({svg.pair(end.at(0, 0))}) scale({end.inward},1)">
+    <rect {net} fill="#7d9c9a"/>
+    <g class="{end.name}-goal" opacity="0">{glow}{halves}</g>
+    <path d="{mesh()}" stroke="{lead}" stroke-width="130"/>
+    <rect {net} fill="none" stroke="{lead}" stroke-width="420"/>
+    </g>
+    """
+}
+
+// The lower half of a glowing goal: a pool of light, rays over the pitch, and the net itself.
+fn blaze(team: Team) -> Text {
+  tones = palette.tones(team)
+  var rays = ""
+  for i in 0..6 {
+    angle = (7.5 + 15 * F64(i)).to_radians()
+    way = point(angle.cos(), angle.sin())
+    tip = way * if i % 2 == 0 { 17_000 } else { 13_000 }
+    rays.add(
+      "M0,0L{svg.pair(tip + way.perpendicular() * 1100)} {svg.pair(tip - way.perpendicular() * 1100)}Z"
+    )
+  }
+
+  """
+    <radialGradient id="{team.name}-light" gradientUnits="userSpaceOnUse" cx="0" cy="0" r="15000">
+    <stop offset="0.1" stop-color="{tones.bright}"/><stop offset="0.4" stop-color="{tones.body}" stop-opacity="0.8"/><stop offset="1" stop-color="{tones.body}" stop-opacity="0"/>
+    </radialGradient>
+    <g id="{team.name}-blaze" fill="url(#{team.name}-light)">
+    <rect x="{-pitch.apron}" width="{15_000 + pitch.apron}" height="15000" fill-opacity="0.6"/>
+    <path d="{rays}"/>
+    <rect x="{-net_depth}" width="{net_depth}" height="{half_goal_width}"/>
+    </g>
+    """
+}
+
+// The net is leaded in diamonds, two deep and four wide.
+fn mesh() -> Text {
+  var zigzags = ""
+  for row in 0..8 {
+    (near, far) = if row % 2 == 0 { (row, row + 1) } else { (row + 1, row) }
+    corners = List.filled_by(5, column => {
+      across = F64(if column % 2 == 0 { near } else { far })
+      svg.pair(point(-net_depth * F64(column) / 4, half_goal_width * (across / 4 - 1)))
+    })
+
+    zigzags.add("M{corners.join(" ")}")
+  }
+
+  zigzags
+}

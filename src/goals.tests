@@ -1,0 +1,56 @@
+import ./player { of_class, track }
+import ./spore { Spore }
+import ./window
+
+fn glow_of(spore: Spore, end: End) -> Text { of_class(window.draw(spore), "{end.name}-goal")[0] }
+
+test "a goal is dark until the ring gets between its posts, and then glows" (
+  spore: Spore,
+  end: End,
+) {
+  along = if end is :left { spore.x } else { 105_000 - spore.x }
+  across = max((spore.y - 34_000).abs() - 3660, 0)
+  scored = 1 + F64(along).hypot(F64(across)) / 6000
+
+  opacity = track(glow_of(spore, end), "opacity")
+  for hundredth in 0..=100 {
+    expect opacity.at((scored - 0.001) * F64(hundredth) / 100 / opacity.seconds) == [0.0]
+  }
+
+  expect opacity.at((scored + 0.001) / opacity.seconds)[0] > 0
+  expect opacity.at((scored + 0.2) / opacity.seconds) == [1.0]
+  expect opacity.at((scored + 1) / opacity.seconds) == [1.0]
+}
+
+test "a goal glows in the colors of whoever is first between its posts" (spore: Spore, end: End) {
+  fairy_ring = Ring(spore)
+  line = if end is :left { 0.0 } else { 105_000.0 }
+  first_place = point(line, F64(spore.y.clamp(30_340, 37_660)))
+  scorers = teams.line_up(fairy_ring).filter(one => {
+    one.run.from == first_place and one.run.to.x == line and 30_340 <= one.run.to.y <= 37_660
+  })
+
+  expect scorers.size == if 30_340 < spore.y < 37_660 { 2 } else { 1 }
+  for team in Team.all {
+    expect glow_of(spore, end).contains("#{team.name}-") == scorers.any(one => one.team == team)
+  }
+}
+
+test "rivals that burst out between the posts share the goal" {
+  glow = glow_of(Spore { x: 11_000, y: 34_000 }, each(End.all))
+  expect glow.contains("#ruby-") and glow.contains("#amber-")
+}
+
+test "of two that burst out at a post, only the one that runs inward scores" {
+  glow = glow_of(Spore { x: 11_000, y: each(30_340, 37_660) }, :left)
+  expect glow.contains("#ruby-") != glow.contains("#amber-")
+}
+
+test "both teams score their share, at both ends" {
+  end = each(End.all)
+  ruby_goals = List
+    .filled_by(200, seed => Ring(Spore.from_seed(seed)))
+    .count(game => { first_scorer(game, end, teams.line_up(game))?.team == :ruby })
+
+  expect 70 <= ruby_goals <= 130
+}
