@@ -2,7 +2,7 @@ import ./player { of_class, track }
 import ./spore { Spore }
 import ./window
 
-fn glow_of(spore: Spore, end: End) -> Text { of_class(window.draw(spore), "{end.name}-goal")[0] }
+fn glow_of(spore: Spore, end: End) -> Text { of_class(window.draw(spore, 1), "{end.name}-goal")[0] }
 
 test "a goal is dark until the ring gets between its posts, and then glows" (
   spore: Spore,

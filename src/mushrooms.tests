@@ -8,7 +8,7 @@ data Runner { visibility: Track, motion: Track }
 data Replay { spore: Spore, radius: Track, runners: List<Runner> }
 
 fn replay(spore: Spore) -> Replay {
-  picture = window.draw(spore)
+  picture = window.draw(spore, 1)
   Replay {
     spore,
     radius: track(of_class(picture, "ring")[0], "r"),
@@ -103,6 +103,6 @@ test "that holds for spores on the markings, or a millimeter off them" {
 
 test "each mushroom is drawn in its team's color" {
   spore = Spore.from_seed(1)
-  drawn = of_class(window.draw(spore), "mushroom").map(line => player.attribute(line, "href"))
+  drawn = of_class(window.draw(spore, 1), "mushroom").map(line => player.attribute(line, "href"))
   expect drawn == teams.line_up(Ring(spore)).map(mushroom => "#{mushroom.team.name}")
 }

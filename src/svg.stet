@@ -7,6 +7,11 @@ pub fn number(value: F64) -> Text { "{value.round_to(1)}" }
 
 pub fn pair(at: Point) -> Text { "{number(at.x)},{number(at.y)}" }
 
+// Returns the `d` of a closed shape, to the nearest millimeter.
+pub fn polygon(corners: [Point]) -> Text {
+  "M{corners.map(corner => pair(corner.map(length => length.round()))).join(" ")}Z"
+}
+
 // Returns the `d` of a path that draws these strokes.
 pub fn path_of(strokes: [Stroke]) -> Text {
   strokes.map(stroke => "M{pair(stroke.from)}{course(stroke)}{pair(stroke.to)}").join("")

@@ -1,6 +1,7 @@
 // Puts the window together, from the back to the front. One SVG unit is a millimeter of pitch.
 import ./animation { key, transform, tween }
 import ./goals
+import ./grass
 import ./mushrooms
 import ./palette { lead }
 import ./pitch
@@ -12,7 +13,8 @@ import ./teams
 // The room around the pitch.
 const margin = 10_000
 
-pub fn draw(spore: Spore) -> Text {
+// The seed cuts and colors the glass.
+pub fn draw(spore: Spore, seed: i128) -> Text {
   fairy_ring = Ring(spore)
   players = teams.line_up(fairy_ring)
   (width, height) = (pitch.length + 2 * margin, pitch.width + 2 * margin)
@@ -20,7 +22,8 @@ pub fn draw(spore: Spore) -> Text {
     <svg xmlns="http://www.w3.org/2000/svg" viewBox="{-margin} {-margin} {width} {height}" stroke-linejoin="round">
     <title>Mushrooms on the Touchline</title>
     <desc>A fairy ring spreads over a stained glass football pitch, from a spore at {spore}.</desc>
-    <rect x="{-margin}" y="{-margin}" width="{width}" height="{height}" fill="#1c6b35"/>
+    <rect x="{-margin}" y="{-margin}" width="{width}" height="{height}" fill="{lead}"/>
+    {grass.draw(seed)}
     {goals.draw(fairy_ring, players)}
     {chalk()}
     {widening_ring(fairy_ring)}

@@ -2,7 +2,7 @@ import ./geometry { distance, point }
 import ./player { attribute, of_class, track, tracks }
 
 test "a browser accepts every animation, and they all loop together" (spore: Spore) {
-  for found in tracks(draw(spore)) {
+  for found in tracks(draw(spore, 1)) {
     // The mushrooms' gait has a short loop of its own, which has to close.
     is_gait = found.seconds == 0.5 and found.values.first() == found.values.last()
     expect is_gait or found.seconds == F64(Ring(spore).seconds)
@@ -13,7 +13,7 @@ test "a browser accepts every animation, and they all loop together" (spore: Spo
 }
 
 test "the ring widens steadily from the spore until it's past every corner" (spore: Spore) {
-  [circle] = of_class(draw(spore), "ring") else panic("there's one ring")
+  [circle] = of_class(draw(spore, 1), "ring") else panic("there's one ring")
   expect attribute(circle, "cx") == "{spore.x}" and attribute(circle, "cy") == "{spore.y}"
 
   radius = track(circle, "r")
