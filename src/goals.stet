@@ -68,7 +68,7 @@ fn goal(ring: Ring, end: End, mushrooms: [Mushroom]) -> Text {
     <g transform="translate({svg.pair(end.at(0, 0))}) scale({end.inward},1)">
     <rect {net} fill="#7d9c9a"/>
     <g class="{end.name}-goal" opacity="0">{glow}{halves}</g>
-    <path d="{mesh()}" stroke="{lead}" stroke-width="130"/>
+    <path d="{mesh()}" fill="none" stroke="{lead}" stroke-width="130"/>
     <rect {net} fill="none" stroke="{lead}" stroke-width="420"/>
     </g>
     """
