@@ -1,19 +1,21 @@
-// Colors the panes and draws them.
+// Colors the panes, and lights each one as the ring passes over it.
 import colors { Color }
 import random { Rng }
+import ./animation { key, tween }
 import ./leading { Glass, Pane }
 import ./palette { lead }
+import ./ring { Ring, afterglow }
 import ./svg
 
 // A color in OKLCH, with its hue in degrees.
 data Green { lightness: F64, chroma: F64, hue: F64 }
 
 table typical(glass: Glass) -> Green {
-  :moss    => Green { lightness: 0.57, chroma: 0.145, hue: 138 }
-  :emerald => Green { lightness: 0.46, chroma: 0.12, hue: 151 }
-  :lime    => Green { lightness: 0.66, chroma: 0.16, hue: 126 }
-  :jade    => Green { lightness: 0.57, chroma: 0.115, hue: 164 }
-  :pine    => Green { lightness: 0.36, chroma: 0.07, hue: 174 }
+  :moss    => Green { lightness: 0.52, chroma: 0.14, hue: 140 }
+  :emerald => Green { lightness: 0.42, chroma: 0.11, hue: 151 }
+  :lime    => Green { lightness: 0.6, chroma: 0.15, hue: 131 }
+  :jade    => Green { lightness: 0.52, chroma: 0.11, hue: 164 }
+  :pine    => Green { lightness: 0.33, chroma: 0.07, hue: 174 }
 }
 
 // Where the light comes through a pane, as a share of its width and height.
@@ -25,10 +27,10 @@ const highlights: List<(F64, F64)> = [
   (0.75, 0.7),
 ]
 
-pub fn draw(seed: i128) -> Text {
+pub fn draw(ring: Ring, seed: i128) -> Text {
   // The spore comes from the seed's stream 0.
   var rng = random.stream(seed, 1), drawn = List<Text>()
-  for pane in leading.cut(edit rng) { drawn.push(glaze(edit rng, pane)) }
+  for pane in leading.cut(edit rng) { drawn.push(glaze(edit rng, ring, pane)) }
 
   """
     <defs>
@@ -41,7 +43,7 @@ pub fn draw(seed: i128) -> Text {
 }
 
 // No two sheets of glass are quite alike.
-fn glaze(edit rng: Rng, pane: Pane) -> Text {
+fn glaze(edit rng: Rng, ring: Ring, pane: Pane) -> Text {
   usual = typical(pane.glass)
   green = Green {
     ..usual,
@@ -49,10 +51,33 @@ fn glaze(edit rng: Rng, pane: Pane) -> Text {
     hue: usual.hue + (rng.float() - 0.5) * 24,
   }
 
+  light = lighting(ring, pane, green)
   outline = svg.polygon(pane.corners)
-  glass = "<path class=\"pane\" d=\"{outline}\" fill=\"{green.color()}\"/>"
+  glass = "<path class=\"pane\" d=\"{outline}\" fill=\"{green.color()}\">{light}</path>"
   glass
     + "<path d=\"{outline}\" fill=\"url(#sheen{rng.below(highlights.size)})\" stroke=\"{lead}\"/>"
+}
+
+// A pane brightens from when the ring reaches a corner until the ring is halfway over, and then
+// cools slowly.
+fn lighting(ring: Ring, pane: Pane, green: Green) -> Text {
+  radii = pane.corners.map(corner => ring.radius_at(corner)).sorted_by(radius => radius)
+  (reached, left) = (radii[0], radii[radii.size - 1])
+  tween(ring, "fill", [
+    key(reached, "{green.color()}"),
+    key((reached + left) / 2, "{green.lit(1).color()}"),
+    key(left + F64(afterglow) / 4, "{green.lit(0.45).color()}"),
+    key(left + F64(afterglow), "{green.color()}"),
+  ])
+}
+
+// Sunlight makes a green brighter, richer and yellower. `share` runs from 0 to 1.
+fn Green.lit(self, share: F64) -> Green {
+  Green {
+    lightness: @lightness + 0.33 * share,
+    chroma: @chroma + 0.07 * share,
+    hue: @hue - 7 * share,
+  }
 }
 
 fn Green.color(self) -> Color {

@@ -23,7 +23,7 @@ pub fn draw(spore: Spore, seed: i128) -> Text {
     <title>Mushrooms on the Touchline</title>
     <desc>A fairy ring spreads over a stained glass football pitch, from a spore at {spore}.</desc>
     <rect x="{-margin}" y="{-margin}" width="{width}" height="{height}" fill="{lead}"/>
-    {grass.draw(seed)}
+    {grass.draw(fairy_ring, seed)}
     {goals.draw(fairy_ring, players)}
     {chalk()}
     {widening_ring(fairy_ring)}
@@ -43,7 +43,7 @@ fn chalk() -> Text {
     """
 }
 
-// The ring is a bright thread in a soft halo, and shows only on the grass.
+// The ring is a bright thread with a dark edge, in a soft halo, and shows only on the grass.
 fn widening_ring(fairy_ring: Ring) -> Text {
   (spore, last) = (fairy_ring.spore, fairy_ring.last_radius())
   widen = tween(fairy_ring, "r", [key(0, "0"), key(last, svg.number(last))])
@@ -56,7 +56,8 @@ fn widening_ring(fairy_ring: Ring) -> Text {
     <g clip-path="url(#grass)">
     <use href="#ring" stroke="#f4ffb0" stroke-opacity="0.14" stroke-width="2600"/>
     <use href="#ring" stroke="#f4ffb0" stroke-opacity="0.3" stroke-width="1200"/>
-    <use href="#ring" stroke="#fffde6" stroke-width="340"/>
+    <use href="#ring" stroke="{lead}" stroke-opacity="0.45" stroke-width="620"/>
+    <use href="#ring" stroke="#fffde6" stroke-width="380"/>
     </g>
     """
 }

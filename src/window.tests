@@ -31,3 +31,21 @@ test "the ring widens steadily from the spore until it's past every corner" (spo
     expect radius.at(1)[0] > distance(corner, spore.place()) + 15_000
   }
 }
+
+test "the loop's last frame is its first" (spore: Spore, seed: i128) {
+  picture = draw(spore, seed)
+  for found in tracks(picture) {
+    if found.name is "fill" | "opacity" | "visibility" {
+      expect found.values.first() == found.values.last()
+    }
+  }
+
+  // Whatever moves or grows is out of sight at both ends, apart from the ring.
+  for line in picture.lines() {
+    if tracks(line).any(found => found.values.first() != found.values.last()) {
+      is_hidden = tracks(line)
+        .any(found => found.name is "opacity" | "visibility" and found.values[0] is "0" | "hidden")
+      expect is_hidden or line.contains("class=\"ring\"")
+    }
+  }
+}
