@@ -9,6 +9,7 @@ import ./ring { Ring }
 import ./spore { Spore }
 import ./svg
 import ./teams
+import ./traces
 
 // The room around the pitch.
 const margin = 10_000
@@ -26,6 +27,7 @@ pub fn draw(spore: Spore, seed: i128) -> Text {
     {grass.draw(fairy_ring, seed)}
     {goals.draw(fairy_ring, players)}
     {chalk()}
+    {traces.draw(fairy_ring, players)}
     {widening_ring(fairy_ring)}
     {landing_spore(fairy_ring)}
     {mushrooms.draw(fairy_ring, players)}

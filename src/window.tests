@@ -40,12 +40,13 @@ test "the loop's last frame is its first" (spore: Spore, seed: i128) {
     }
   }
 
-  // Whatever moves or grows is out of sight at both ends, apart from the ring.
+  // Whatever moves or grows is hidden at both ends. The ring and its wakes get there by leaving the
+  // window, which other tests check.
   for line in picture.lines() {
     if tracks(line).any(found => found.values.first() != found.values.last()) {
       is_hidden = tracks(line)
         .any(found => found.name is "opacity" | "visibility" and found.values[0] is "0" | "hidden")
-      expect is_hidden or line.contains("class=\"ring\"")
+      expect is_hidden or line.contains("class=\"ring\"") or line.contains("class=\"wake\"")
     }
   }
 }

@@ -1,0 +1,83 @@
+// What the mushrooms leave behind: color in the chalk, a flash where they burst out, and a puff of
+// spores where they vanish.
+import math { tau }
+import ./animation { key, transform, tween }
+import ./geometry { Point, point }
+import ./palette
+import ./ring { Ring, afterglow }
+import ./svg
+import ./teams { Mushroom, Team }
+
+// How far the ring grows while a flash or a puff lasts.
+const spark_life: F64 = 4200
+
+pub fn draw(ring: Ring, mushrooms: [Mushroom]) -> Text {
+  starts = mushrooms.map(mushroom => mushroom.run.from)
+  ends = mushrooms.map(mushroom => mushroom.run.to)
+  """
+    {Team.all.map(team => trails(ring, team, mushrooms)).join("\n")}
+    <defs>{flash()}{puff()}</defs>
+    {only_in(starts, ends).map(place => spark(ring, "flash", place)).join("\n")}
+    {only_in(ends, starts).map(place => spark(ring, "puff", place)).join("\n")}
+    """
+}
+
+// Returns, once each, the places that aren't among the others.
+fn only_in(places: [Point], others: [Point]) -> List<Point> {
+  var found = List<Point>()
+  for place in places {
+    if not others.has(place) { found.push_unique(place) }
+  }
+
+  found
+}
+
+// All of a team's runs are painted all the time, with a gradient that's clear except in a band just
+// inside the ring. So each trail ends exactly at its mushroom, without keyframes of its own.
+fn trails(ring: Ring, team: Team, mushrooms: [Mushroom]) -> Text {
+  runs = mushrooms.filter(mushroom => mushroom.team == team).map(mushroom => mushroom.run)
+  (last, band) = (ring.last_radius(), F64(afterglow))
+  outer = tween(ring, "r", [key(0, "0"), key(last, svg.number(last))])
+  inner = tween(ring, "fr", [key(band, "0"), key(last, svg.number(last - band))])
+  color = "stop-color=\"{palette.tones(team).body}\""
+  """
+    <radialGradient id="{team.name}-wake" class="wake" gradientUnits="userSpaceOnUse" cx="{ring.spore.x}" cy="{ring.spore.y}" r="0">{outer}{inner}
+    <stop {color} stop-opacity="0"/><stop offset="0.65" {color}/><stop offset="1" {color}/><stop offset="1" {color} stop-opacity="0"/>
+    </radialGradient>
+    <path d="{svg.path_of(runs)}" fill="none" stroke="url(#{team.name}-wake)" stroke-width="600" stroke-linecap="round"/>
+    """
+}
+
+fn spark(ring: Ring, kind: Str, place: Point) -> Text {
+  start = ring.radius_at(place)
+  (soon, end) = (start + spark_life / 4, start + spark_life)
+  fade =
+    tween(ring, "opacity", [key(start, "0"), key(start + 1, "1"), key(soon, "1"), key(end, "0")])
+  spread = transform(ring, "scale", [key(start, "0.3"), key(soon, "0.8"), key(end, "1.2")])
+  "<g class=\"{kind}\" transform=\"translate({svg.pair(place)})\"><use href=\"#{kind}\" opacity=\"0\">{fade}{spread}</use></g>"
+}
+
+// A star with eight points, of which every other one is long.
+fn flash() -> Text {
+  corners = List.filled_by(16, i => {
+    reach: F64 = if i % 4 == 0 { 5200 } else if i % 2 == 0 { 3400 } else { 1100 }
+    around(i, 16) * reach
+  })
+
+  "<path id=\"flash\" d=\"{svg.polygon(corners)}\" fill=\"#fffbe0\"/>"
+}
+
+fn puff() -> Text {
+  specks = List.filled_by(14, i => {
+    at = around(i, 14) * if i % 2 == 0 { 3600 } else { 2300 }
+    "<circle cx=\"{svg.number(at.x)}\" cy=\"{svg.number(at.y)}\" r=\"380\"/>"
+  })
+
+  "<g id=\"puff\" fill=\"#fffbe0\">{specks.join("")}</g>"
+}
+
+// Returns one of `count` evenly spread directions.
+fn around(index: Int, count: Int) -> Point {
+  angle = tau * F64(index) / F64(count)
+  point(angle.cos(), angle.sin())
+}
