@@ -1,4 +1,5 @@
 // Points and strokes. Lengths are in millimeters, with x to the right and y down.
+import math { tau }
 import vectors { Vec2 }
 
 pub type Point = Vec2<F64>
@@ -9,6 +10,9 @@ pub fn distance(a: Point, b: Point) -> F64 { (a - b).length() }
 
 // Returns the direction of a vector that isn't zero.
 pub fn unit(vector: Point) -> Point { vector / vector.length() }
+
+// Returns the direction that's a share of a whole turn clockwise from the right.
+pub fn bearing(turn: F64) -> Point { point((turn * tau).cos(), (turn * tau).sin()) }
 
 // A straight line or, if it has a center, the shorter arc around that. An arc is always less than
 // a half circle, so its ends say which way it bends.

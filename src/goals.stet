@@ -1,6 +1,6 @@
 // Decides who scores, and draws the nets and their glow.
 import ./animation { key, tween }
-import ./geometry { point }
+import ./geometry { bearing, point }
 import ./palette { lead }
 import ./pitch { End, half_goal_width }
 import ./ring { Ring }
@@ -79,8 +79,7 @@ fn blaze(team: Team) -> Text {
   tones = palette.tones(team)
   var rays = ""
   for i in 0..6 {
-    angle = (7.5 + 15 * F64(i)).to_radians()
-    way = point(angle.cos(), angle.sin())
+    way = bearing((F64(i) + 0.5) / 24)
     tip = way * if i % 2 == 0 { 17_000 } else { 13_000 }
     rays.add(
       "M0,0L{svg.pair(tip + way.perpendicular() * 1100)} {svg.pair(tip - way.perpendicular() * 1100)}Z"

@@ -2,7 +2,7 @@
 // each penalty arc and a rose in the center circle.
 import math { tau }
 import random { Rng }
-import ./geometry { Point, point }
+import ./geometry { Point, bearing, point }
 import ./pitch { Area, End, apron }
 
 // The family of greens that a pane is picked from.
@@ -171,21 +171,17 @@ fn petal(turn: F64) -> List<Point> {
   side = List.filled_by(7, i => (5600 + 3100 * F64(i) / 6, (1 - (F64(i) / 6).powi(2)) / 24))
   var corners: List<Point> = [pitch.center_spot]
   for (radius, spread) in side {
-    corners.push(polar(pitch.center_spot, radius, turn - spread))
+    corners.push(pitch.center_spot + bearing(turn - spread) * radius)
   }
 
   for (radius, spread) in reverse side[..6] {
-    corners.push(polar(pitch.center_spot, radius, turn + spread))
+    corners.push(pitch.center_spot + bearing(turn + spread) * radius)
   }
 
   corners
 }
 
+// `from` and `to` are shares of a whole turn.
 fn wedge(center: Point, radius: F64, from: F64, to: F64) -> List<Point> {
-  [center] + List.filled_by(5, i => polar(center, radius, from + (to - from) * F64(i) / 4))
-}
-
-// `turn` is a share of a whole turn, clockwise from the right.
-fn polar(center: Point, radius: F64, turn: F64) -> Point {
-  center + point((turn * tau).cos(), (turn * tau).sin()) * radius
+  [center] + List.filled_by(5, i => center + bearing(from + (to - from) * F64(i) / 4) * radius)
 }

@@ -1,8 +1,7 @@
 // What the mushrooms leave behind: color in the chalk, a flash where they burst out, and a puff of
 // spores where they vanish.
-import math { tau }
 import ./animation { key, transform, tween }
-import ./geometry { Point, point }
+import ./geometry { Point, bearing }
 import ./palette
 import ./ring { Ring, afterglow }
 import ./svg
@@ -61,7 +60,7 @@ fn spark(ring: Ring, kind: Str, place: Point) -> Text {
 fn flash() -> Text {
   corners = List.filled_by(16, i => {
     reach: F64 = if i % 4 == 0 { 5200 } else if i % 2 == 0 { 3400 } else { 1100 }
-    around(i, 16) * reach
+    bearing(F64(i) / 16) * reach
   })
 
   "<path id=\"flash\" d=\"{svg.polygon(corners)}\" fill=\"#fffbe0\"/>"
@@ -69,15 +68,9 @@ fn flash() -> Text {
 
 fn puff() -> Text {
   specks = List.filled_by(14, i => {
-    at = around(i, 14) * if i % 2 == 0 { 3600 } else { 2300 }
+    at = bearing(F64(i) / 14) * if i % 2 == 0 { 3600 } else { 2300 }
     "<circle cx=\"{svg.number(at.x)}\" cy=\"{svg.number(at.y)}\" r=\"380\"/>"
   })
 
   "<g id=\"puff\" fill=\"#fffbe0\">{specks.join("")}</g>"
-}
-
-// Returns one of `count` evenly spread directions.
-fn around(index: Int, count: Int) -> Point {
-  angle = tau * F64(index) / F64(count)
-  point(angle.cos(), angle.sin())
 }
