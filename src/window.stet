@@ -1,5 +1,6 @@
 // Puts the window together, from the back to the front. One SVG unit is a millimeter of pitch.
 import ./animation { key, transform, tween }
+import ./border { margin }
 import ./goals
 import ./grass
 import ./mushrooms
@@ -11,14 +12,11 @@ import ./svg
 import ./teams
 import ./traces
 
-// The room around the pitch.
-const margin = 10_000
-
 // The seed cuts and colors the glass.
 pub fn draw(spore: Spore, seed: i128) -> Text {
   fairy_ring = Ring(spore)
   players = teams.line_up(fairy_ring)
-  (width, height) = (pitch.length + 2 * margin, pitch.width + 2 * margin)
+  (width, height) = (F64(pitch.length) + 2 * margin, F64(pitch.width) + 2 * margin)
   """
     <svg xmlns="http://www.w3.org/2000/svg" viewBox="{-margin} {-margin} {width} {height}" stroke-linejoin="round">
     <title>Mushrooms on the Touchline</title>
@@ -29,6 +27,7 @@ pub fn draw(spore: Spore, seed: i128) -> Text {
     {chalk()}
     {traces.draw(fairy_ring, players)}
     {widening_ring(fairy_ring)}
+    {border.draw()}
     {landing_spore(fairy_ring)}
     {mushrooms.draw(fairy_ring, players)}
     </svg>

@@ -50,3 +50,14 @@ test "the loop's last frame is its first" (spore: Spore, seed: i128) {
     }
   }
 }
+
+test "everything that the picture refers to is in it, once" (spore: Spore) {
+  picture = draw(spore, 1)
+  var ids = Set<Text>()
+  for (opening, closing) in [("href=\"#", "\""), ("url(#", ")")] {
+    for rest in picture.split_text(opening).list()[1..] { ids.add(rest.cut_text(closing).0) }
+  }
+
+  expect ids.has("ruby") and ids.has("gleam")
+  for id in ids { expect picture.count(" id=\"{id}\"") == 1 }
+}
