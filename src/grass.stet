@@ -27,7 +27,7 @@ const highlights: List<(F64, F64)> = [
   (0.75, 0.7),
 ]
 
-pub fn draw(ring: Ring, seed: i128) -> Text {
+pub fn draw(ring: Ring, seed: Int) -> Text {
   // The spore comes from the seed's stream 0.
   var rng = random.stream(seed, 1), drawn = List<Text>()
   for pane in leading.cut(edit rng) { drawn.push(glaze(edit rng, ring, pane)) }

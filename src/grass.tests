@@ -3,7 +3,7 @@ import ./spore { Spore }
 
 fn lightness(color: Str) -> F64 { (colors.parse(color) else panic("not a color")).to_oklab().0 }
 
-test "each pane is at its brightest while the ring is on it" (spore: Spore, seed: i128) {
+test "each pane is at its brightest while the ring is on it" (spore: Spore, seed: Int) {
   for pane in of_class(draw(Ring(spore), seed), "pane") {
     corners =
       attribute(pane, "d").trim_prefix("M").trim_suffix("Z").split(' ').map(pair => numbers(pair))
@@ -21,7 +21,7 @@ test "each pane is at its brightest while the ring is on it" (spore: Spore, seed
   }
 }
 
-test "there are many greens, and nothing but greens" (seed: i128) {
+test "there are many greens, and nothing but greens" (seed: Int) {
   fills =
     of_class(draw(Ring(Spore { x: 0, y: 0 }), seed), "pane").map(pane => attribute(pane, "fill"))
   expect Set.of(fills).size > 200

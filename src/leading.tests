@@ -12,14 +12,14 @@ fn covers(corners: [Point], place: Point) -> Bool {
   true
 }
 
-test "broken glass adds up to its rectangle, with no slivers" (seed: i128) {
+test "broken glass adds up to its rectangle, with no slivers" (seed: Int) {
   var rng = random.new(seed)
   panes = shatter(edit rng, between(point(0, 0), point(9000, 68_000)), 2, 13, :moss)
   expect panes.sum(pane => area_of(pane.corners)).is_near(9000 * 68_000, 1)
   expect panes.all(pane => area_of(pane.corners) > 1000 * 1000)
 }
 
-test "glass covers all of the grass, and nothing else" (seed: i128) {
+test "glass covers all of the grass, and nothing else" (seed: Int) {
   var rng = random.new(seed)
   panes = cut(edit rng)
   for pane in panes {

@@ -5,7 +5,7 @@ import ./window
 
 // Writes a looping SVG of a stained glass pitch, where a fairy ring's mushrooms play a match.
 data Options {
-  seed: i128 = 1,  // chooses where the spore lands, and how the glass is cut
+  seed: Int = 1,   // chooses where the spore lands, and how the glass is cut
   spore: Spore?,   // place the spore yourself, in meters from the top left corner
   out: cli.File?,  // save the window here instead of printing it
 }

@@ -44,3 +44,13 @@ test "a spore off the pitch is refused, and nothing is saved" with scenarios {
     expect read_file("old.svg") == "an earlier window"
   })
 }
+
+test "any integer is a seed, and nothing else is" with scenarios {
+  with_tool(() => {
+    expect run_command("--seed -9223372036854775808").exit_code == 0
+    expect run_command("--seed toadstool") == CommandResult {
+      exit_code: 2,
+      stderr: "touchline: --seed has to be an integer (see --help)\n",
+    }
+  })
+}

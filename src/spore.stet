@@ -10,7 +10,7 @@ type Across = Int where 0 <= it <= pitch.width
 // marking or clearly not.
 pub data Spore { x: Along, y: Across }
 
-pub fn Spore.from_seed(seed: i128) -> Spore {
+pub fn Spore.from_seed(seed: Int) -> Spore {
   var rng = random.new(seed)
   Spore { x: rng.below(pitch.length + 1), y: rng.below(pitch.width + 1) }
 }

@@ -13,7 +13,7 @@ import ./teams
 import ./traces
 
 // The seed cuts and colors the glass.
-pub fn draw(spore: Spore, seed: i128) -> Text {
+pub fn draw(spore: Spore, seed: Int) -> Text {
   fairy_ring = Ring(spore)
   players = teams.line_up(fairy_ring)
   (width, height) = (F64(pitch.length) + 2 * margin, F64(pitch.width) + 2 * margin)

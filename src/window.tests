@@ -32,7 +32,7 @@ test "the ring widens steadily from the spore until it's past every corner" (spo
   }
 }
 
-test "the loop's last frame is its first" (spore: Spore, seed: i128) {
+test "the loop's last frame is its first" (spore: Spore, seed: Int) {
   picture = draw(spore, seed)
   for found in tracks(picture) {
     if found.name is "fill" | "opacity" | "visibility" {
