@@ -12,8 +12,9 @@ import ./svg
 import ./teams
 import ./traces
 
-// The seed cuts and colors the glass.
-pub fn draw(spore: Spore, seed: Int) -> Text {
+// The seed cuts and colors the glass. With no clock or chance to consult, the same spore and seed
+// always give the same window.
+pub fn draw(spore: Spore, seed: Int) -> Text uses nothing {
   fairy_ring = Ring(spore)
   players = teams.line_up(fairy_ring)
   (width, height) = (F64(pitch.length) + 2 * margin, F64(pitch.width) + 2 * margin)
