@@ -18,3 +18,19 @@
 5. The ring widens steadily and clears the farthest corner before the next spore wakes, so the loop
    has no jump.
 6. The same seed and spore always give the same window.
+
+## Other rules
+- A mushroom stands on the crossing with its foot, and is drawn upright.
+- At a junction, a mushroom that runs straight on keeps its color, and a single branch takes the
+  color of the one that leads into it. Two that set off in opposite directions are ruby and amber.
+- Where two mushrooms meet and the chalk leads on away from the spore, it still has a crossing, so
+  one carries on. They both vanish only where it doesn't.
+- If a ruby and an amber burst out between the posts, both score, and each lights half of the goal.
+- A goal glows until the loop's last second or so, and then fades.
+- The center spot and the penalty spots are chalked as circles a meter wide, and get mushrooms like
+  any other chalk. The nets and the border aren't chalk.
+- The spore takes a second to land, and the ring grows by 6 meters a second. So a loop lasts from 16
+  to 26 seconds, and each loop replays the same game.
+- A spore is placed to the nearest millimeter, and one off the pitch is refused.
+- With `--spore`, the seed only changes the glass.
+- `--out` replaces a file that's already there.
