@@ -1,6 +1,7 @@
 // These play the finished SVG, and compare what's on show with the model.
 import ./model { Place, apart }
 import ./player { Track, of_class, track }
+import ./scene { Scene }
 import ./spore { Spore }
 import ./window
 
@@ -105,4 +106,36 @@ test "each mushroom is drawn in its team's color" {
   spore = Spore.from_seed(1)
   drawn = of_class(window.draw(spore, 1), "mushroom").map(line => player.attribute(line, "href"))
   expect drawn == teams.line_up(Ring(spore)).map(mushroom => "#{mushroom.team.name}")
+}
+
+test "as painted, a toadstool stands upright with its foot on each crossing" (spore: Spore) {
+  set_time_limit(120s)
+
+  // A figure has two paths, its stem and then its cap.
+  paths = Scene(window.draw(spore, 1)).named("mushroom").filter(shape => shape.tag() == "path")
+  for moment in 0..20 {
+    seconds = 1.0382 + 0.7 * F64(moment)
+    var crossings = model.crossings(spore, (seconds - 1) * 6000)
+    for figure in paths.chunks(2) {
+      (stem, cap) = (figure[0], figure[1])
+      if stem.strength("fill", seconds) == 0 { continue }
+      expect stem.strength("fill", seconds) == 1 and cap.strength("fill", seconds) == 1
+
+      foot = stem.place(0, 0, seconds)
+      expect apart(foot, Place { x: F64(spore.x), y: F64(spore.y) })
+        .is_near((seconds - 1) * 6000, 1)
+      expect model.off_chalk(foot) <= 1
+      nearest = crossings.find_min_by(place => apart(place, foot)) else panic("one too many")
+      expect apart(crossings.remove(nearest), foot) < 200
+
+      // The outlines are drawn around that foot, however the figure is rocking.
+      (low, high) = (stem.bounds(seconds), cap.bounds(seconds))
+      expect foot.y < low.bottom < foot.y + 400 and low.top < foot.y - 1500
+      expect ((low.left + low.right) / 2).is_near(foot.x, 100)
+      expect low.top < high.bottom < foot.y - 1000 and high.top < low.top
+      expect ((high.left + high.right) / 2).is_near(foot.x, 300)
+    }
+
+    expect crossings.is_empty()
+  }
 }

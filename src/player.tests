@@ -15,12 +15,25 @@ pub fn numbers(text: Str) -> List<F64> {
   text.split(',').map(part => part.to_float() else panic("{part} isn't a number"))
 }
 
-pub data Track { name: Text, seconds: F64, times: List<F64>, values: List<Text>, is_discrete: Bool }
+pub data Track {
+  name: Text,
+  transform: Text?,  // such as "translate"
+  seconds: F64,
+  loops: F64,
+  times: List<F64>,
+  values: List<Text>,
+  is_discrete: Bool,
+}
 
 pub fn tracks(markup: Str) -> List<Track> {
   markup.split('<').filter(tag => tag.starts_with("animate")).map(tag => Track {
     name: attribute(tag, "attributeName"),
+    transform: if tag.starts_with("animateTransform") { attribute(tag, "type") } else { none },
     seconds: numbers(attribute(tag, "dur").trim_suffix("s"))[0],
+    loops: match attribute(tag, "repeatCount") {
+      "indefinite" => F64.infinity()
+      count => numbers(count)[0]
+    },
     times: numbers(attribute(tag, "keyTimes").replace(";", ",")),
     values: attribute(tag, "values").split(';').map(value => "{value}"),
     is_discrete: tag.contains("calcMode=\"discrete\""),
@@ -29,6 +42,12 @@ pub fn tracks(markup: Str) -> List<Track> {
 
 pub fn track(markup: Str, name: Str) -> Track {
   tracks(markup).first_where(found => found.name == name) else panic("{name} isn't animated")
+}
+
+// Returns how much of the current loop has gone, or none if the animation has stopped.
+pub fn Track.progress(self, seconds: F64) -> F64? {
+  loops = seconds / @seconds
+  if loops < @loops { loops - loops.floor() } else { none }
 }
 
 // Returns the latest keyframe when this much of the loop has gone.
@@ -47,4 +66,11 @@ pub fn Track.at(self, progress: F64) -> List<F64> {
   after = numbers(@values[step + 1])
   share = (progress - @times[step]) / (@times[step + 1] - @times[step])
   List.filled_by(before.size, i => before[i] + (after[i] - before[i]) * share)
+}
+
+// Returns the value as an attribute would spell it. It can't blend colors.
+pub fn Track.text_at(self, progress: F64) -> Text {
+  if @is_discrete { return @values[@step(progress)] }
+  value = @at(progress).map(number => "{number}").join(",")
+  if @transform is some(kind) { "{kind}({value})" } else { value }
 }

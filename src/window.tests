@@ -1,5 +1,7 @@
 import ./geometry { distance, point }
+import ./model { Place, apart }
 import ./player { attribute, of_class, track, tracks }
+import ./scene { Bounds, Scene }
 
 test "a browser accepts every animation, and they all loop together" (spore: Spore) {
   for found in tracks(draw(spore, 1)) {
@@ -29,6 +31,32 @@ test "the ring widens steadily from the spore until it's past every corner" (spo
     point(110_000, 73_000),
   ] {
     expect radius.at(1)[0] > distance(corner, spore.place()) + 15_000
+  }
+}
+
+test "as painted, the ring is a circle around the spore, and shows on all of the grass" (
+  spore: Spore,
+) {
+  picture = Scene(draw(spore, 1))
+  center = Place { x: F64(spore.x), y: F64(spore.y) }
+  threads = picture.named("ring")
+  for seconds in [1.5, 8.0, 15.9] {
+    expect threads.any(
+      thread => thread.strength("stroke", seconds) == 1
+        and thread.number("stroke-width", seconds) > 200
+    )
+
+    for thread in threads {
+      expect thread.center(seconds) == center and thread.strength("fill", seconds) == 0
+      expect picture.clips(thread, seconds)
+        == [Bounds { left: -5000, top: -5000, right: 110_000, bottom: 73_000 }]
+
+      radius = thread.number("r", seconds)
+      for (right, down) in [(radius, 0.0), (0.0, radius)] {
+        on_ring = thread.place(center.x + right, center.y + down, seconds)
+        expect apart(on_ring, center).is_near((seconds - 1) * 6000, 0.01)
+      }
+    }
   }
 }
 
