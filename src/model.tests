@@ -97,6 +97,29 @@ pub fn off_chalk(place: Place) -> F64 {
   least
 }
 
+// Returns places all along the chalk, no more than a quarter of a meter apart.
+pub fn chalk_samples() -> List<Place> {
+  var places = List<Place>()
+  for line in lines {
+    (wide, high) = (line.right - line.left, line.bottom - line.top)
+    count = ((wide + high) / 250).ceil().to_int() else panic("a line has a length")
+    for i in 0..=count {
+      share = F64(i) / F64(count)
+      places.push(Place { x: line.left + wide * share, y: line.top + high * share })
+    }
+  }
+
+  for circle in circles {
+    for i in 0..240 {
+      angle = (1.5 * F64(i)).to_radians()
+      (x, y) = (circle.x + circle.radius * angle.cos(), circle.y + circle.radius * angle.sin())
+      if circle.left <= x <= circle.right and 0 <= y <= 68_000 { places.push(Place { x, y }) }
+    }
+  }
+
+  places
+}
+
 // Returns spores on the lines, junctions, posts and centers, and a millimeter to each side of them,
 // where events tie or nearly do.
 pub fn awkward_spores() -> List<Spore> {

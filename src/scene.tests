@@ -168,6 +168,41 @@ pub fn Shape.center(self, seconds: F64) -> Place {
   @place(@number("cx", seconds), @number("cy", seconds), seconds)
 }
 
+// Returns places along a path of separate lines and short arcs, about `spacing` apart.
+pub fn Shape.trace(self, spacing: F64, seconds: F64) -> List<Place> {
+  outline = @get("d", seconds) else panic("it isn't a path")
+  outline.split('M')
+    .list()[1..]
+    .flat_map(stroke => trace_stroke(stroke, spacing))
+    .map(at => @place(at.x, at.y, seconds))
+}
+
+fn trace_stroke(stroke: Str, spacing: F64) -> List<Place> {
+  found = numbers(stroke.replace("L", ",").replace("A", ",").replace(" ", ","))
+  from = Place { x: found[0], y: found[1] }
+  to = Place { x: found[found.size - 2], y: found[found.size - 1] }
+  (right, down, chord) = (to.x - from.x, to.y - from.y, model.apart(from, to))
+  count = (chord / spacing).ceil().to_int() else panic("{stroke} has no length")
+  shares = List.filled_by(count + 1, i => F64(i) / F64(count))
+  if not stroke.contains("A") {
+    return shares.map(share => Place { x: from.x + right * share, y: from.y + down * share })
+  }
+
+  [_, _, radius, other_radius, _, is_large, sweep, _, _] = found else panic("{stroke} is odd")
+  if radius != other_radius or is_large != 0 { panic("{stroke} isn't modeled") }
+
+  // A sweep of 1 is clockwise, which puts the center to the right of the chord.
+  sign = 2 * sweep - 1
+  aside = sign * (radius.powi(2) - chord.powi(2) / 4).sqrt() / chord
+  center = Place { x: from.x + right / 2 - down * aside, y: from.y + down / 2 + right * aside }
+  first = (from.y - center.y).atan2(from.x - center.x)
+  angles = shares.map(share => first + share * sign * 2 * (chord / 2 / radius).asin())
+  angles.map(angle => Place {
+    x: center.x + radius * angle.cos(),
+    y: center.y + radius * angle.sin(),
+  })
+}
+
 // The least upright rectangle around something, in the window's coordinates.
 pub data Bounds { left: F64, top: F64, right: F64, bottom: F64 }
 

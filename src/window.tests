@@ -60,6 +60,31 @@ test "as painted, the ring is a circle around the spore, and shows on all of the
   }
 }
 
+test "the chalk that's painted is all of the pitch's markings, and nothing else" {
+  [_, white] = Scene(draw(Spore.from_seed(1), 1)).named("chalk") else panic("it's lead, then white")
+  expect white.strength("stroke", 0) == 1 and white.strength("fill", 0) == 0
+  expect white.get("stroke", 0) == "#f1edda" and white.number("stroke-width", 0) > 200
+
+  traced = white.trace(200, 0)
+  for place in traced { expect model.off_chalk(place) <= 0.1 }
+
+  for place in model.chalk_samples() {
+    expect traced.any(near => (near.x - place.x).abs() < 120 and (near.y - place.y).abs() < 120)
+  }
+}
+
+test "the whole pitch is in view, and the glass is behind the chalk, the ring and the mushrooms" {
+  picture = draw(Spore.from_seed(1), 1)
+  expect attribute(picture, "viewBox") == "-10000 -10000 125000 88000"
+
+  layers = ["pane", "left-goal", "right-goal", "chalk", "ring", "mushroom"]
+  shapes = Scene(picture).shapes
+  var order = shapes.filter_map(shape => layers.find_where(name => shape.is_named(name)))
+  order.dedup()
+  expect order == [0, 1, 2, 3, 4, 5]
+  expect shapes[shapes.size - 1].is_named("mushroom")
+}
+
 test "the loop's last frame is its first" (spore: Spore, seed: Int) {
   picture = draw(spore, seed)
   for found in tracks(picture) {
