@@ -3,11 +3,12 @@ import ./model { Place, apart }
 import ./player { attribute, of_class, track, tracks }
 import ./scene { Bounds, Scene }
 
-test "a browser accepts every animation, and they all loop together" (spore: Spore) {
+test "a browser accepts every animation, and they all loop together for ever" (spore: Spore) {
   for found in tracks(draw(spore, 1)) {
     // The mushrooms' gait has a short loop of its own, which has to close.
     is_gait = found.seconds == 0.5 and found.values.first() == found.values.last()
     expect is_gait or found.seconds == F64(Ring(spore).seconds)
+    expect found.loops == F64.infinity()
     expect found.times.size == found.values.size
     expect found.times.first() == 0.0 and found.times.last() == 1.0
     for i in 1..found.times.size { expect found.times[i - 1] <= found.times[i] }

@@ -12,7 +12,8 @@ import shutil
 import subprocess
 import sys
 
-# Reports the ring's radius and the visible mushrooms at each tenth of a second, for two loops.
+# Reports the ring's radius and the visible mushrooms at each tenth of a second, in the first
+# loop and in the hundredth.
 PROBE = """
 <pre></pre>
 <script>
@@ -22,7 +23,7 @@ onload = () => setTimeout(() => {
   const seconds = ring.firstChild.getSimpleDuration();
   svg.pauseAnimations();
   for (let tenth = 0; tenth < 20 * seconds; tenth++) {
-    svg.setCurrentTime(tenth / 10 + 0.05);
+    svg.setCurrentTime(tenth / 10 + 0.05 + (tenth < 10 * seconds ? 0 : 98 * seconds));
     const places = [...svg.querySelectorAll(".mushroom")]
       .filter(mushroom => getComputedStyle(mushroom).visibility == "visible")
       .map(mushroom => mushroom.transform.animVal.getItem(0).matrix)
@@ -59,8 +60,8 @@ for radius, places in frames:
 
 # The match starts and ends empty, gets busy in between, and then repeats.
 counts = [len(places) for _, places in frames]
-first_loop, second_loop = counts[: len(counts) // 2], counts[len(counts) // 2 :]
-assert first_loop == second_loop and first_loop[0] == first_loop[-1] == 0 and max(first_loop) >= 8
+first_loop, later_loop = counts[: len(counts) // 2], counts[len(counts) // 2 :]
+assert first_loop == later_loop and first_loop[0] == first_loop[-1] == 0 and max(first_loop) >= 8
 
 # At 3.35 seconds the ring crosses just the front of the left penalty area.
 radius, places = frames[33]
