@@ -1,17 +1,23 @@
+import ./model { Place }
 import ./player { of_class, track }
+import ./scene { Bounds, Scene }
 import ./spore { Spore }
 import ./window
 
 fn glow_of(spore: Spore, end: End) -> Text { of_class(window.draw(spore, 1), "{end.name}-goal")[0] }
 
+// Returns how many seconds the ring takes to get between an end's posts.
+fn time_of_goal(spore: Spore, end: End) -> F64 {
+  along = if end is :left { spore.x } else { 105_000 - spore.x }
+  across = max((spore.y - 34_000).abs() - 3660, 0)
+  1 + F64(along).hypot(F64(across)) / 6000
+}
+
 test "a goal is dark until the ring gets between its posts, and then glows" (
   spore: Spore,
   end: End,
 ) {
-  along = if end is :left { spore.x } else { 105_000 - spore.x }
-  across = max((spore.y - 34_000).abs() - 3660, 0)
-  scored = 1 + F64(along).hypot(F64(across)) / 6000
-
+  scored = time_of_goal(spore, end)
   opacity = track(glow_of(spore, end), "opacity")
   for hundredth in 0..=100 {
     expect opacity.at((scored - 0.001) * F64(hundredth) / 100 / opacity.seconds) == [0.0]
@@ -20,6 +26,7 @@ test "a goal is dark until the ring gets between its posts, and then glows" (
   expect opacity.at((scored + 0.001) / opacity.seconds)[0] > 0
   expect opacity.at((scored + 0.2) / opacity.seconds) == [1.0]
   expect opacity.at((scored + 1) / opacity.seconds) == [1.0]
+  expect opacity.at(1 - 1.5 / opacity.seconds) == [1.0]
 }
 
 test "a goal glows in the colors of whoever is first between its posts" (spore: Spore, end: End) {
@@ -53,4 +60,61 @@ test "both teams score their share, at both ends" {
     .count(game => { first_scorer(game, end, teams.line_up(game))?.team == :ruby })
 
   expect 70 <= ruby_goals <= 130
+}
+
+// Returns the part of an end's net that lies between two heights.
+fn net_of(end: End, top: F64, bottom: F64) -> Bounds {
+  left = if end is :left { -3400.0 } else { 105_000.0 }
+  Bounds { left, right: left + 3400, top, bottom }
+}
+
+test "as painted, each net stands behind its posts" {
+  (end, picture) = (each(End.all), Scene(window.draw(Spore.from_seed(1), 1)))
+  nets = picture.shapes
+    .filter(shape => shape.tag() != "circle" and not (shape.get("d", 0) else "").contains("A"))
+    .filter(shape => shape.bounds(0) == net_of(end, 30_340, 37_660))
+
+  // They're the glass, the mesh and the frame.
+  expect nets.map(shape => shape.tag()) == ["rect", "path", "rect"]
+  expect nets[0].strength("fill", 0) == 1 and nets[1..].all(net => net.strength("stroke", 0) == 1)
+}
+
+// Judges the glow by the painted mushrooms alone.
+fn expect_each_half_in_its_scorers_color(spore: Spore, end: End) {
+  picture = Scene(window.draw(spore, 1))
+  scored = time_of_goal(spore, end)
+  line = if end is :left { 0.0 } else { 105_000.0 }
+
+  // Of two that burst out a millimeter inside a post, one is past it within this microsecond.
+  is_shared = 30_340 < spore.y < 37_660
+  slack = if is_shared { 100.0 } else { 0.0 }
+  scorers = picture.mushrooms(scored + 1e-6)
+    .filter(((foot, _)) => foot.x == line and 30_340 - slack < foot.y < 37_660 + slack)
+    .sorted_by(((foot, _)) => foot.y)
+  expect scorers.size == if is_shared { 2 } else { 1 }
+
+  glow = picture.named("{end.name}-goal")
+  expect glow.all(shape => shape.strength("fill", scored - 0.001) == 0)
+
+  later = scored + 0.2
+  for (net, team) in [
+    (net_of(end, 30_340, 34_000), scorers[0].1),
+    (net_of(end, 34_000, 37_660), scorers[scorers.size - 1].1),
+  ] {
+    half = glow.filter(shape => (shape.bounds(later).top < 33_000) == (net.top < 33_000))
+    expect half.any(shape => shape.bounds(later) == net and shape.strength("fill", later) == 1)
+    expect half.all(shape => picture.team_of(shape, "fill") == team)
+    expect half.all(shape => shape.place(0, 0, later) == Place { x: line, y: 34_000 })
+  }
+}
+
+test "as painted, each half of a goal glows in the color of the mushroom that lit it" (
+  spore: Spore,
+) {
+  for end in End.all { expect_each_half_in_its_scorers_color(spore, end) }
+}
+
+test "that holds for a shared goal, and for a first touch at a post" {
+  spore = Spore { x: each(0, 11_000, 70_000), y: each(30_339, 30_340, 30_341, 34_000, 37_660) }
+  for end in End.all { expect_each_half_in_its_scorers_color(spore, end) }
 }

@@ -106,6 +106,13 @@ test "each mushroom is drawn in its team's color" {
   spore = Spore.from_seed(1)
   drawn = of_class(window.draw(spore, 1), "mushroom").map(line => player.attribute(line, "href"))
   expect drawn == teams.line_up(Ring(spore)).map(mushroom => "#{mushroom.team.name}")
+
+  // Each figure is the color that it's named for.
+  picture = Scene(window.draw(spore, 1))
+  for team in Team.all {
+    [glow, _stem, cap, ..] = picture.named(team.name) else panic("no {team.name} figure")
+    expect picture.team_of(glow, "fill") == team and picture.team_of(cap, "fill") == team
+  }
 }
 
 test "as painted, a toadstool stands upright with its foot on each crossing" (spore: Spore) {

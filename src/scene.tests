@@ -1,7 +1,9 @@
 // Works out what a viewer paints, and where. It follows every group, `use`, transform and animation
 // on the way to a shape, where the player looks at one tag alone.
+import colors
 import ./model { Place }
 import ./player { Track, numbers }
+import ./teams { Team }
 
 // Anything else, such as `display`, `style`, `begin` or `additive`, could move, hide or stop a
 // shape without this file knowing. So a picture that has it is refused until it's modeled here.
@@ -232,6 +234,32 @@ pub fn Scene.clips(self, shape: Shape, seconds: F64) -> List<Bounds> {
   }
 
   clips
+}
+
+// Returns the team that a shape's "fill" or "stroke" looks like, judged by every color in it.
+pub fn Scene.team_of(self, shape: Shape, paint: Str) -> Team? {
+  value = shape.get(paint, 0) else "none"
+  if not value.starts_with("url(") { return team_of_color(value) }
+  stops = target(@by_id, value).children.map(stop => team_of_color(stop.attributes["stop-color"]))
+  if stops.all(team => team == stops[0]) { stops[0] } else { none }
+}
+
+fn team_of_color(text: Str) -> Team? {
+  color = try colors.parse(text)
+  (red, green, blue) = (Int(color.red()), Int(color.green()), Int(color.blue()))
+  if red > blue + 100 and blue > green { return :ruby }
+  if red > green > blue + 80 { :amber } else { none }
+}
+
+// Returns the foot and the cap's color of each mushroom that's on show.
+pub fn Scene.mushrooms(self, seconds: F64) -> List<(Place, Team)> {
+  var found = List<(Place, Team)>()
+  for shape in @named("mushroom") {
+    if shape.tag() != "path" or shape.strength("fill", seconds) == 0 { continue }
+    if @team_of(shape, "fill") is some(team) { found.push((shape.place(0, 0, seconds), team)) }
+  }
+
+  found
 }
 
 test "a shape is placed by every group, use and animation on the way to it" {
