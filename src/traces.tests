@@ -1,4 +1,6 @@
+import ./model { Place, apart }
 import ./player { attribute, of_class, track }
+import ./scene { Scene }
 import ./spore { Spore }
 import ./window
 
@@ -22,5 +24,29 @@ test "trails keep up with the ring, and have left the pitch when the loop ends" 
     expect track(wake, "r") == track(of_class(picture, "ring")[0], "r")
     farthest = F64(max(spore.x, 105_000 - spore.x)).hypot(F64(max(spore.y, 68_000 - spore.y)))
     expect track(wake, "fr").at(1)[0] > farthest + 1000
+  }
+}
+
+test "as painted, the trail under each mushroom is its own color" (spore: Spore) {
+  picture = Scene(window.draw(spore, 1))
+  trails = picture.shapes.filter(shape => (shape.get("stroke", 0) else "").ends_with("-wake)"))
+  traced = trails.map(trail => (picture.team_of(trail, "stroke"), trail.trace(400, 0)))
+  for seconds in [4.382, 8.382, 11.382] {
+    for (foot, team) in picture.mushrooms(seconds) {
+      expect traced.any(
+        ((color, places)) => color == team and places.any(at => apart(at, foot) < 250)
+      )
+    }
+  }
+}
+
+test "as painted, a flash or a puff starts when the ring gets to it" (spore: Spore) {
+  picture = Scene(window.draw(spore, 1))
+  for shape in picture.named("flash") + picture.named("puff") {
+    place = shape.place(0, 0, 0)
+    reached = 1 + apart(place, Place { x: F64(spore.x), y: F64(spore.y) }) / 6000
+    expect model.off_chalk(place) <= 1
+    expect shape.strength("fill", reached - 0.001) == 0
+      and shape.strength("fill", reached + 0.001) == 1
   }
 }

@@ -86,6 +86,17 @@ test "the whole pitch is in view, and the glass is behind the chalk, the ring an
   expect shapes[shapes.size - 1].is_named("mushroom")
 }
 
+test "as painted, the spore lands at the ring's center, on panes that lie where they were cut" (
+  spore: Spore,
+) {
+  picture = Scene(draw(spore, 1))
+  center = Place { x: F64(spore.x), y: F64(spore.y) }
+  [landed] = picture.shapes.filter(shape => shape.get("r", 0) == "560") else panic("one spore")
+  expect landed.center(1.001) == center and landed.strength("fill", 1.001) == 1
+  expect landed.strength("fill", 0) == 0
+  expect picture.named("pane").all(pane => pane.place(center.x, center.y, 0) == center)
+}
+
 test "the loop's last frame is its first" (spore: Spore, seed: Int) {
   picture = draw(spore, seed)
   for found in tracks(picture) {
