@@ -22,6 +22,18 @@ fn expect_colors_to_pass_on(spore: Spore) {
       turn = before.run.last_heading() - mushroom.run.first_heading()
       if turn.length() < 1e-6 { expect before.team == mushroom.team }
     }
+
+    // Two that set off in opposite directions are rivals. Any other has a color that led into it.
+    twin = mushrooms.first_where(other => {
+      other.run.from == start
+        and (other.run.first_heading() + mushroom.run.first_heading()).length() < 1e-6
+    })
+
+    if twin is some(other) {
+      expect other.team != mushroom.team
+    } else if not arriving.is_empty() {
+      expect arriving.has(mushroom.team)
+    }
   }
 }
 
