@@ -1,5 +1,6 @@
 // These tests run the real main on a simulated machine.
 import server/scenarios { CommandResult, read_file, run_command }
+import ./player { of_class }
 
 fn with_tool(scene: fn()) {
   scenarios.run(main, autostart: false, files: [("old.svg", "an earlier window")], scene)
@@ -35,6 +36,22 @@ test "--spore places the spore, whatever the seed" with scenarios {
   with_tool(() => {
     expect run_command("--seed 7 --spore 30,20.5").stdout.contains("cx=\"30000\" cy=\"20500\"")
   })
+}
+
+test "the seed drops the spore, and with --spore it changes only the glass" with scenarios {
+  with_tool(() => {
+    spore = Spore.from_seed(7)
+    seeded = run_command("--seed 7").stdout
+    expect run_command("--seed 7 --spore {spore}").stdout == seeded
+
+    reglazed = run_command("--seed 8 --spore {spore}").stdout
+    expect of_class(reglazed, "pane") != of_class(seeded, "pane")
+    expect without_glass(reglazed) == without_glass(seeded)
+  })
+}
+
+fn without_glass(picture: Str) -> List<Str> {
+  picture.lines().filter(line => not line.contains("class=\"pane\""))
 }
 
 test "a spore off the pitch is refused, and nothing is saved" with scenarios {
