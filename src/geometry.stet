@@ -14,6 +14,21 @@ pub fn unit(vector: Point) -> Point { vector / vector.length() }
 // Returns the direction that's a share of a whole turn clockwise from the right.
 pub fn bearing(turn: F64) -> Point { point((turn * tau).cos(), (turn * tau).sin()) }
 
+// Whether neither coordinate is beyond a limit. Rounding errors can only be bounded for such
+// points.
+pub fn is_within(at: Point, limit: F64) -> Bool { at.x.abs() <= limit and at.y.abs() <= limit }
+
+pub fn is_direction(way: Point) -> Bool {
+  is_within(way, 1.001) and (way.dot(way) - 1).abs() <= 1e-14
+}
+
+// The number that a player shows a share of the way from one keyframe to the next.
+pub spec fn blend(from: F64, to: F64, share: F64) -> F64 { from + (to - from) * share }
+
+pub spec fn between(from: Point, to: Point, share: F64) -> Point {
+  point(blend(from.x, to.x, share), blend(from.y, to.y, share))
+}
+
 // A straight line or, if it has a center, the shorter arc around that. An arc is always less than
 // a half circle, so its ends say which way it bends.
 pub data Stroke { from: Point, to: Point, center: Point? = none }
@@ -35,6 +50,44 @@ pub fn Stroke.middle(self) -> Point {
   halfway = (@from + @to) / 2
   center = @center else return halfway
   center + unit(halfway - center) * distance(@from, center)
+}
+
+// Returns the direction from an arc's center to its middle.
+pub fn Stroke.bulge(self, center: Point) -> Point { unit((@from + @to) / 2 - center) }
+
+// Whether a place is at most `aside` from the stroke's line or circle, and at most `beyond` past
+// its ends. An arc is the part of its circle that bulges past its chord.
+pub fn Stroke.passes(self, place: Point, aside: F64, beyond: F64) -> Bool {
+  if @center is some(center) {
+    return (distance(place, center) - distance(@from, center)).abs() <= aside
+      and (place - @from).dot(@bulge(center)) >= -beyond
+  }
+
+  way = unit(@to - @from)
+  (place - @from).dot(way.perpendicular()).abs() <= aside
+    and (place - @from).dot(way) >= -beyond
+    and (place - @to).dot(way) <= beyond
+}
+
+// A stroke that's the size of a pitch's markings, and far from degenerate. The proofs need that.
+pub type Marking = Stroke where is_sound(it)
+
+pub fn is_sound(stroke: Stroke) -> Bool {
+  (from, to) = (stroke.from, stroke.to)
+  has_shape = if stroke.center is some(center) {
+    is_within(center, 1.1e5)
+      and 100 <= distance(from, center) <= 10_000
+      and is_direction(stroke.bulge(center))
+      and (from - center).dot(stroke.bulge(center)) >= 100
+  } else {
+    100 <= distance(to, from) <= 1.2e5 and is_direction(unit(to - from))
+  }
+
+  has_shape
+    and is_within(from, 1.1e5)
+    and is_within(to, 1.1e5)
+    and stroke.passes(from, 1e-9, 1e-9)
+    and stroke.passes(to, 1e-9, 1e-9)
 }
 
 expect Stroke { from: point(0, 0), to: point(4, 2) }.middle() == point(2, 1)

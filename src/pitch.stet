@@ -1,5 +1,5 @@
 // The markings of a full-size pitch, in millimeters from its top left corner.
-import ./geometry { Point, Stroke, point }
+import ./geometry { Marking, Point, Stroke, point }
 
 pub const length = 105_000
 pub const width = 68_000
@@ -51,7 +51,8 @@ const arc_half_width: F64 =
 
 // All the chalk. Strokes meet only at their ends, and ends that meet are exactly equal, which is
 // how a junction is recognized.
-pub const chalk: List<Stroke> = midfield() + markings(:left) + markings(:right)
+pub const chalk: List<Marking> =
+  (midfield() + markings(:left) + markings(:right)).map(stroke => Marking(stroke))
 
 fn midfield() -> List<Stroke> {
   stops = mirrored([center_spot.y, circle_radius, spot_radius])
