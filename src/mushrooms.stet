@@ -1,8 +1,11 @@
 // Draws the mushrooms, and moves each along its run in step with the ring.
 import ./animation { key }
-import ./geometry { Point, Stroke, distance }
+import ./geometry { Marking, Point, Stroke, between, blend, distance }
 import ./palette { lead }
+import ./pitch
+import ./proofs/strokes { is_piece, is_true_step }
 import ./ring { Ring }
+import ./runs
 import ./svg
 import ./teams { Mushroom, Team }
 
@@ -12,6 +15,8 @@ import ./teams { Mushroom, Team }
 const tolerance: F64 = 0.4
 
 pub fn draw(ring: Ring, mushrooms: [Mushroom]) -> Text {
+  proved require identical(mushrooms.map(mushroom => mushroom.run), runs.find(ring))
+
   """
     <defs>
     {Team.all.map(team => figure(team)).join("\n")}
@@ -20,26 +25,89 @@ pub fn draw(ring: Ring, mushrooms: [Mushroom]) -> Text {
     """
 }
 
-// Each keyframe is a point of the chalk, at the time that the ring passes through that point.
 fn runner(ring: Ring, mushroom: Mushroom) -> Text {
-  run = mushroom.run
-  places = [run.from] + steps(ring, run)
-  keys = places.map(place => key(ring.radius_at(place), svg.pair(place)))
-  show = animation.shown_between(ring, ring.radius_at(run.from), ring.radius_at(run.to))
+  proved require runs.is_on_chalk(mushroom.run)
+
+  stops = route(ring, mushroom.run)
+  keys = stops.map(stop => key(stop.radius, svg.pair(stop.place)))
+  show = animation.shown_between(ring, stops[0].radius, stops[stops.size - 1].radius)
   move = animation.transform(ring, "translate", keys)
   "<use class=\"mushroom\" href=\"#{mushroom.team.name}\" visibility=\"hidden\">{show}{move}</use>"
 }
 
+// Where a mushroom is when the ring has this radius.
+data Stop { radius: F64, place: Point }
+
+// Returns a mushroom's keyframes. Each is a point of the chalk, at the time that the ring passes
+// through that point.
+fn route(ring: Ring, run: Stroke) -> List<Stop> {
+  proved require runs.is_on_chalk(run)
+
+  // It goes from one end of its run to the other.
+  claim result.size >= 2
+  claim identical(result[0].place, run.from) and identical(result[result.size - 1].place, run.to)
+
+  // It's on both ring and chalk at every moment.
+  claim every i in 1..result.size {
+    every share: F64 {
+      if 0 <= share <= 1 { is_on_ring_and_chalk(ring, result[i - 1], result[i], share) }
+    }
+  }
+
+  places = [run.from] + steps(ring, run, 1)
+  places.map(place => Stop { radius: ring.radius_at(place), place })
+}
+
+// A player moves the mushroom evenly from one stop to the next, and widens the ring evenly too.
+spec fn is_on_ring_and_chalk(ring: Ring, last: Stop, next: Stop, share: F64) -> Bool {
+  place = between(last.place, next.place, share)
+  (distance(place, ring.spore.place()) - blend(last.radius, next.radius, share)).abs() <= 0.81
+    and any marking in pitch.chalk { marking.passes(place, 0.82, 0.01) }
+}
+
 // Returns where each straight, even step along a run ends. They're short on curves, and just after
-// a first touch, where a mushroom is fastest.
-fn steps(ring: Ring, run: Stroke) -> List<Point> {
+// a first touch, where a mushroom is fastest. `depth` limits how far rounding can build up, and is
+// never reached, since 20 halvings make any run shorter than the tolerance.
+fn steps(ring: Ring, run: Stroke, depth: F64) -> List<Point> {
+  require 1 <= depth <= 50
+  claim result.size > 0 and identical(result[result.size - 1], run.to)
+  claim every marking: Marking {
+    if is_piece(marking, run, depth) { is_true_path(ring.spore.place(), marking, run.from, result) }
+  }
+
   halfway = (run.from + run.to) / 2
   radius_then = (ring.radius_at(run.from) + ring.radius_at(run.to)) / 2
   middle = run.middle()
-  strays = max(radius_then - ring.radius_at(halfway), distance(halfway, middle))
-  if strays <= tolerance { return [run.to] }
+  if radius_then - ring.radius_at(halfway) <= tolerance and distance(halfway, middle) <= tolerance {
+    prove every marking: Marking {
+      if is_piece(marking, run, depth) {
+        is_true_step(ring.spore.place(), marking, run.from, run.to)
+      }
+    } by {
+      strokes.halfway_makes_true_step(ring.spore.place(), marking, run, depth)
+    }
 
-  steps(ring, Stroke { ..run, to: middle }) + steps(ring, Stroke { ..run, from: middle })
+    return [run.to]
+  }
+
+  (first, second) = (Stroke { ..run, to: middle }, Stroke { ..run, from: middle })
+  prove every marking: Marking {
+    if is_piece(marking, run, depth) {
+      is_piece(marking, first, depth + 1) and is_piece(marking, second, depth + 1)
+    }
+  } by {
+    strokes.middle_is_on(marking, run, depth)
+    strokes.stays_on(marking, run.from, depth)
+    strokes.stays_on(marking, run.to, depth)
+  }
+
+  steps(ring, first, depth + 1) + steps(ring, second, depth + 1)
+}
+
+spec fn is_true_path(spore: Point, marking: Marking, start: Point, places: [Point]) -> Bool {
+  every i in 0..places.size {
+    is_true_step(spore, marking, if i == 0 { start } else { places[i - 1] }, places[i])
+  }
 }
 
 // A toadstool whose foot is at the origin. It rocks on that foot as it runs, twice a second, which

@@ -38,7 +38,7 @@ spec fn is_behind_afterglow(ring: Ring, x: Int, y: Int) -> Bool {
 pub fn Ring.last_radius(self) -> F64 { F64(first_radius + @seconds * speed) }
 
 // Returns the radius at which the ring passes through a point.
-pub fn Ring.radius_at(self, place: Point) -> F64 { distance(@spore.place(), place) }
+pub fn Ring.radius_at(self, place: Point) -> F64 { distance(place, @spore.place()) }
 
 // Returns how much of the loop has gone when the ring has this radius, from 0 to 1.
 pub fn Ring.progress(self, radius: F64) -> F64 {

@@ -15,6 +15,9 @@ pub data Mushroom { run: Stroke, team: Team }
 
 // Returns the mushrooms in the order that they set off.
 pub fn line_up(ring: Ring) -> List<Mushroom> {
+  // Each run has one mushroom, and there are no others.
+  claim identical(result.map(mushroom => mushroom.run), runs.find(ring))
+
   var mushrooms = List<Mushroom>()
   for run in runs.find(ring) {
     mushrooms.push(Mushroom { run, team: team_for(ring, run, mushrooms) })

@@ -17,6 +17,30 @@ pub spec fn is_piece(marking: Marking, run: Stroke, halvings: F64) -> Bool {
     and is_on(marking, run.to, halvings)
 }
 
+pub proof fn ends_are_on(marking: Marking) {
+  claim is_on(marking, marking.from, 1) and is_on(marking, marking.to, 1)
+}
+
+pub proof fn foot_is_on_line(from: Point, to: Point, offset: F64) {
+  require is_within(from, 1.1e5), is_within(to, 1.1e5), 100 <= distance(to, from) <= 1.2e5
+  require 0 <= offset <= distance(to, from)
+  claim is_on_line(from, to, unit(to - from), from + unit(to - from) * offset, 1)
+
+  spec way = unit(to - from)
+  distances.unit_is_direction(to - from)
+  step_along(from, way, offset)
+  shadows_add_up(from + way * offset, to, from, way)
+}
+
+proof fn step_along(from: Point, way: Point, offset: F64) {
+  require is_within(from, 1.1e5), is_direction(way), 0 <= offset <= 1.2e5
+
+  spec place = from + way * offset
+  claim is_within(place, 2.4e5)
+  claim (place - from).dot(way.perpendicular()).abs() <= 1e-8
+  claim ((place - from).dot(way) - offset).abs() <= 1e-8
+}
+
 proof fn room_grows(halvings: F64) {
   require 1 <= halvings <= 50
   claim 1e-7 * halvings + 6e-8 <= 1e-7 * (halvings + 1)
@@ -43,7 +67,7 @@ pub proof fn middle_is_on(marking: Marking, run: Stroke, halvings: F64) {
   }
 }
 
-spec fn is_on_line(from: Point, to: Point, way: Point, place: Point, halvings: F64) -> Bool {
+pub spec fn is_on_line(from: Point, to: Point, way: Point, place: Point, halvings: F64) -> Bool {
   is_within(place, 2.4e5 + halvings)
     and (place - from).dot(way.perpendicular()).abs() <= 1e-7 * halvings
     and (place - from).dot(way) >= -(1e-4 * halvings)
@@ -307,4 +331,42 @@ proof fn shadow_stays_between(origin: Point, a: Point, b: Point, share: F64, way
 proof fn blend_stays_between(a: F64, b: F64, share: F64) {
   require a.abs() <= 1e6, b.abs() <= 1e6, 0 <= share <= 1
   claim min(a, b) - 1e-8 <= blend(a, b, share) <= max(a, b) + 1e-8
+}
+
+// At every moment of a straight step, a mushroom is near the marking and near the ring, whose
+// radius grows evenly meanwhile.
+pub spec fn is_true_step(spore: Point, marking: Marking, a: Point, b: Point) -> Bool {
+  opaque
+  every share: F64 {
+    if 0 <= share <= 1 {
+      marking.passes(between(a, b, share), 0.82, 0.01)
+        and (
+          distance(between(a, b, share), spore)
+            - blend(distance(a, spore), distance(b, spore), share)
+        ).abs() <= 0.81
+    }
+  }
+}
+
+pub proof fn halfway_makes_true_step(spore: Point, marking: Marking, run: Stroke, halvings: F64) {
+  require is_within(spore, 1.1e5), 1 <= halvings <= 50, is_piece(marking, run, halvings)
+  require distance((run.from + run.to) / 2, run.middle()) <= 0.4
+  require (distance(run.from, spore) + distance(run.to, spore)) / 2
+      - distance((run.from + run.to) / 2, spore)
+    <= 0.4
+  claim is_true_step(spore, marking, run.from, run.to)
+
+  spec (a, b) = (run.from, run.to)
+  prove every share: F64 {
+    if 0 <= share <= 1 {
+      marking.passes(between(a, b, share), 0.82, 0.01)
+        and (
+          distance(between(a, b, share), spore)
+            - blend(distance(a, spore), distance(b, spore), share)
+        ).abs() <= 0.81
+    }
+  } by {
+    step_keeps_to_marking(marking, run, halvings, share)
+    distances.halfway_bounds_the_step(spore, a, b, share)
+  }
 }
