@@ -75,10 +75,7 @@ pub type Marking = Stroke where is_sound(it)
 pub fn is_sound(stroke: Stroke) -> Bool {
   (from, to) = (stroke.from, stroke.to)
   has_shape = if stroke.center is some(center) {
-    is_within(center, 1.1e5)
-      and 100 <= distance(from, center) <= 10_000
-      and is_direction(stroke.bulge(center))
-      and (from - center).dot(stroke.bulge(center)) >= 100
+    is_within(center, 1.1e5) and are_spokes(from - center, to - center, stroke.bulge(center))
   } else {
     100 <= distance(to, from) <= 1.2e5 and is_direction(unit(to - from))
   }
@@ -88,6 +85,17 @@ pub fn is_sound(stroke: Stroke) -> Bool {
     and is_within(to, 1.1e5)
     and stroke.passes(from, 1e-9, 1e-9)
     and stroke.passes(to, 1e-9, 1e-9)
+}
+
+// Whether two spokes of a circle mirror each other about `bulge`, and are well to each side of it.
+pub fn are_spokes(from: Point, to: Point, bulge: Point) -> Bool {
+  across = bulge.perpendicular()
+  400 <= from.length() <= 10_000
+    and is_direction(bulge)
+    and from.dot(bulge) >= 300
+    and from.dot(across).abs() >= 300
+    and (from.dot(bulge) - to.dot(bulge)).abs() <= 1e-9
+    and (from.dot(across) + to.dot(across)).abs() <= 1e-9
 }
 
 expect Stroke { from: point(0, 0), to: point(4, 2) }.middle() == point(2, 1)

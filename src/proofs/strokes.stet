@@ -32,7 +32,7 @@ pub proof fn foot_is_on_line(from: Point, to: Point, offset: F64) {
   shadows_add_up(from + way * offset, to, from, way)
 }
 
-proof fn step_along(from: Point, way: Point, offset: F64) {
+pub proof fn step_along(from: Point, way: Point, offset: F64) {
   require is_within(from, 1.1e5), is_direction(way), 0 <= offset <= 1.2e5
 
   spec place = from + way * offset
@@ -222,7 +222,7 @@ proof fn roots_are_close(square: F64, radius: F64) {
   claim (square.sqrt() - radius).abs() <= 5e-8
 }
 
-proof fn spoke_shadow(center: Point, end: Point, way: Point, radius: F64, bulge: Point) {
+pub proof fn spoke_shadow(center: Point, end: Point, way: Point, radius: F64, bulge: Point) {
   require is_within(center, 1.1e5), is_within(end, 1.1e5), 99 <= radius <= 10_001
   require is_within(way, 1.001), is_within(bulge, 1.001)
   claim (
