@@ -69,6 +69,10 @@ pub fn Stroke.passes(self, place: Point, aside: F64, beyond: F64) -> Bool {
     and (place - @to).dot(way) <= beyond
 }
 
+pub spec fn Stroke.has(self, place: Point) -> Bool {
+  is_within(place, 1.3e5) and @passes(place, 1e-9, 1e-9)
+}
+
 // A stroke that's the size of a pitch's markings, and far from degenerate. The proofs need that.
 pub type Marking = Stroke where is_sound(it)
 
@@ -98,6 +102,7 @@ pub fn are_spokes(from: Point, to: Point, bulge: Point) -> Bool {
     and (from.dot(across) + to.dot(across)).abs() <= 1e-9
 }
 
+expect distance(point(1, 2), point(4, 6)) == 5
 expect Stroke { from: point(0, 0), to: point(4, 2) }.middle() == point(2, 1)
 expect Stroke { from: point(3, 4), to: point(3, -4), center: point(0, 0) }.middle() == point(5, 0)
 

@@ -43,9 +43,10 @@ data Stop { radius: F64, place: Point }
 fn route(ring: Ring, run: Stroke) -> List<Stop> {
   proved require runs.is_on_chalk(run)
 
-  // It goes from one end of its run to the other.
+  // It goes from one end of its run to the other, and is at each when the ring is.
   claim result.size >= 2
   claim identical(result[0].place, run.from) and identical(result[result.size - 1].place, run.to)
+  claim every stop in result { identical(stop.radius, ring.radius_at(stop.place)) }
 
   // It's on both ring and chalk at every moment.
   claim every i in 1..result.size {
