@@ -1,6 +1,6 @@
 // Decides who scores, and draws the nets and their glow.
 import ./animation { key, tween }
-import ./geometry { bearing, point }
+import ./geometry { Point, bearing, point }
 import ./palette { lead }
 import ./pitch { End, half_goal_width }
 import ./ring { Ring }
@@ -31,10 +31,18 @@ fn first_scorer(ring: Ring, end: End, mushrooms: [Mushroom]) -> Mushroom? {
 
 // The posts end strokes, so a run is wholly between them or wholly outside.
 fn is_in_goal(end: End, mushroom: Mushroom) -> Bool {
+  claim result
+    == (is_between_posts(end, mushroom.run.from) and is_between_posts(end, mushroom.run.to))
+
   mouth = end.goalmouth()
   [mushroom.run.from, mushroom.run.to].all(
     tip => tip.x == mouth.from.x and mouth.from.y <= tip.y <= mouth.to.y
   )
+}
+
+// The measurements are from the Laws of the Game, and not from pitch.stet.
+spec fn is_between_posts(end: End, place: Point) -> Bool {
+  place.x == (if end is :left { 0.0 } else { 105_000.0 }) and 30_340 <= place.y <= 37_660
 }
 
 pub fn draw(ring: Ring, mushrooms: [Mushroom]) -> Text {

@@ -29,6 +29,16 @@ pub fn line_up(ring: Ring) -> List<Mushroom> {
 // `earlier` has every mushroom that has set off, and so all those that arrive where this run
 // starts.
 fn team_for(ring: Ring, run: Stroke, earlier: [Mushroom]) -> Team {
+  // If one mushroom has burst from a spot that none runs to, the next is its rival.
+  claim if earlier.all(other => other.run.to != run.from) {
+    if earlier.filter(other => other.run.from == run.from) is [first] { result != first.team }
+  }
+
+  // The first to leave a place that just one runs to, as at a corner, has that one's color.
+  claim if earlier.all(other => other.run.from != run.from) {
+    if earlier.filter(other => other.run.to == run.from) is [only] { result == only.team }
+  }
+
   arrivals = earlier.filter(other => other.run.to == run.from)
   siblings = earlier.filter(other => other.run.from == run.from)
   parent = arrivals.max_by(other => alignment(run, other.run.last_heading()))
