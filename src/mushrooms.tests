@@ -146,3 +146,15 @@ test "as painted, a toadstool stands upright with its foot on each crossing" (sp
     expect crossings.is_empty()
   }
 }
+
+// The proofs don't cover this, and a browser ignores an animation whose times go backward.
+test "a mushroom's keyframes are in order, even where events tie or nearly do" {
+  set_time_limit(120s)
+  for spore in model.awkward_spores() {
+    game = Ring(spore)
+    for mushroom in teams.line_up(game) {
+      stops = route(game, mushroom.run)
+      for i in 1..stops.size { expect stops[i - 1].radius < stops[i].radius }
+    }
+  }
+}
