@@ -56,7 +56,16 @@ fn route(ring: Ring, run: Stroke) -> List<Stop> {
   }
 
   places = [run.from] + steps(ring, run, 1)
-  places.map(place => Stop { radius: ring.radius_at(place), place })
+  stops = places.map(place => Stop { radius: ring.radius_at(place), place })
+
+  // Taking the steps one at a time keeps this proof quick.
+  prove every i in 1..stops.size {
+    any marking in pitch.chalk {
+      is_true_step(ring.spore.place(), marking, places[i - 1], places[i])
+    }
+  }
+
+  stops
 }
 
 // A player moves the mushroom evenly from one stop to the next, and widens the ring evenly too.
@@ -99,7 +108,6 @@ fn steps(ring: Ring, run: Stroke, depth: F64) -> List<Point> {
   } by {
     strokes.middle_is_on(marking, run, depth)
     strokes.stays_on(marking, run.from, depth)
-    strokes.stays_on(marking, run.to, depth)
   }
 
   steps(ring, first, depth + 1) + steps(ring, second, depth + 1)

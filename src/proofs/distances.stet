@@ -14,18 +14,15 @@ pub proof fn unit_is_direction(vector: Point) {
   claim is_direction(unit(vector))
   claim (vector.dot(unit(vector)) - vector.length()).abs() <= 1e-8
 
-  length_bounds(vector)
   prove unit(vector).x.abs() <= 1.001
-  prove unit(vector).y.abs() <= 1.001
-  prove (unit(vector).dot(unit(vector)) - 1).abs() <= 1e-14
 }
 
 pub proof fn cosine_is_at_most_one(a: Point, b: Point) {
   require is_direction(a), is_direction(b)
   claim -1 - 1e-12 <= a.dot(b) <= 1 + 1e-12
 
-  prove (a - b).dot(a - b) >= 0
-  prove (a + b).dot(a + b) >= 0
+  // Multiplied out, these are 2 - 2 cos and 2 + 2 cos.
+  prove (a - b).dot(a - b) >= 0 and (a + b).dot(a + b) >= 0
 }
 
 pub proof fn unit_scales_shadow(vector: Point, way: Point) {
@@ -38,11 +35,9 @@ pub proof fn shadow_is_shorter(vector: Point, way: Point) {
   require is_within(vector, 6e5), is_direction(way)
   claim vector.dot(way).abs() <= vector.length() + 1e-5
 
-  length_bounds(vector)
   if vector.length() >= 1e-6 {
     unit_is_direction(vector)
     cosine_is_at_most_one(unit(vector), way)
-    unit_scales_shadow(vector, way)
   }
 }
 
@@ -58,7 +53,6 @@ pub proof fn own_shadow_is_whole(vector: Point) {
   claim is_direction(direction_of(vector))
   claim vector.dot(direction_of(vector)) >= vector.length() - 1e-5
 
-  length_bounds(vector)
   if vector.length() >= 1e-6 { unit_is_direction(vector) }
 }
 
@@ -113,7 +107,6 @@ pub proof fn blend_keeps_order(a: F64, b: F64, over_a: F64, over_b: F64, share: 
   claim blend(a, b, share) <= blend(over_a, over_b, share) + gap + 1e-7
 
   prove (over_a + gap - a) * (1 - share) >= -1e-9
-  prove (over_b + gap - b) * share >= -1e-9
 }
 
 // Distance is convex along a straight step. So if it sags by 0.4 halfway along, it sags by at most

@@ -51,7 +51,6 @@ proof fn halves_take_in(ring: Ring, marking: Marking, cut: Point) {
   prove every place: Point {
     if marking.has(place) { is_under_way(ring, a, place) or is_under_way(ring, b, place) }
   } by {
-    prove is_swept_among(ring.spore.place(), place, marking.from, marking.to, cut)
     in_either_half(ring, marking, cut, place)
   }
 }
@@ -63,7 +62,6 @@ proof fn in_either_half(ring: Ring, stroke: Stroke, cut: Point, place: Point) {
     or is_under_way(ring, outward(ring, Stroke { ..stroke, from: cut }), place)
 
   radii_are_bounded(ring, stroke, cut, place)
-  swept_is_among(ring, stroke, cut, place)
   among_three(
     ring.radius_at(place),
     ring.radius_at(stroke.from),
@@ -85,7 +83,6 @@ proof fn whole_takes_in(ring: Ring, marking: Marking, cut: Point) {
   prove every place: Point {
     if marking.has(place) { is_under_way(ring, outward(ring, marking), place) }
   } by {
-    prove is_swept_among(ring.spore.place(), place, marking.from, marking.to, cut)
     in_whole(ring, marking, cut, place)
   }
 }

@@ -192,7 +192,6 @@ pub proof fn spoke_is_on_circle(center: Point, way: Point, radius: F64) {
   claim (distance(center + way * radius, center) - radius).abs() <= 5e-8
 
   spec spoke = center + way * radius - center
-  prove (spoke.x - way.x * radius).abs() <= 1e-10 and (spoke.y - way.y * radius).abs() <= 1e-10
   scaled_length(spoke, way, radius)
 }
 
@@ -201,12 +200,9 @@ proof fn scaled_length(spoke: Point, way: Point, radius: F64) {
   require (spoke.x - way.x * radius).abs() <= 1e-10 and (spoke.y - way.y * radius).abs() <= 1e-10
   claim (spoke.length() - radius).abs() <= 5e-8
 
-  prove is_within(spoke, 10_100)
-
   spec exact = way * radius
   squares_are_close(spoke.x, exact.x)
   squares_are_close(spoke.y, exact.y)
-  prove (exact.dot(exact) - radius * radius * way.dot(way)).abs() <= 2e-7
   prove (radius * radius * way.dot(way) - radius * radius).abs() <= 1.5e-6
   prove (spoke.dot(spoke) - radius * radius).abs() <= 7e-6
   roots_are_close(spoke.dot(spoke), radius)
@@ -324,7 +320,6 @@ proof fn shadow_stays_between(origin: Point, a: Point, b: Point, share: F64, way
     <= (between(a, b, share) - origin).dot(way)
     <= max(first, last) + 1e-6
 
-  shadow_moves_evenly(origin, a, b, share, way)
   blend_stays_between(first, last, share)
 }
 

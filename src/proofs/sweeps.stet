@@ -30,13 +30,10 @@ pub proof fn line_is_swept(spore: Point, from: Point, to: Point, place: Point) {
     is_swept_among(spore, place, from, to, to)
   }
 
-  distances.unit_is_direction(to - from)
-  shadows_add_up(place, to, from, way)
   compare_on_line(spore, from, way, place, from)
   compare_on_line(spore, from, way, place, to)
   prove (from - from).dot(way).abs() <= 1e-9
     and (from - from).dot(way.perpendicular()).abs() <= 1e-9
-  prove -2e-4 <= (place - from).dot(way) <= (to - from).dot(way) + 2e-4
   order_along_line(
     (from - from).dot(way),
     (to - from).dot(way),
@@ -47,11 +44,6 @@ pub proof fn line_is_swept(spore: Point, from: Point, to: Point, place: Point) {
   if 0 < offset < distance(to, from) {
     strokes.step_along(from, way, offset)
     compare_on_line(spore, from, way, place, from + way * offset)
-    prove is_nearer(spore, from + way * offset, place)
-  } else if offset <= 0 {
-    prove is_nearer(spore, from, place)
-  } else {
-    prove is_nearer(spore, to, place)
   }
 
   if (place - from).dot(way) <= offset {
@@ -110,16 +102,6 @@ proof fn turning_keeps_length(vector: Point, way: Point) {
   require is_within(vector, 3.7e5), is_direction(way)
   claim (turned(vector, way).length() - vector.length()).abs() <= 0.1
   claim is_within(turned(vector, way), 6e5)
-
-  spec other = turned(vector, way)
-  prove (other.dot(other) - vector.dot(vector) * way.dot(way)).abs() <= 3e-3
-  prove (other.dot(other) - vector.dot(vector)).abs() <= 7e-3
-  close_squares(other.dot(other), vector.dot(vector))
-}
-
-proof fn close_squares(a: F64, b: F64) {
-  require 0 <= a <= 2e12, 0 <= b <= 3e11, (a - b).abs() <= 7e-3
-  claim (a.sqrt() - b.sqrt()).abs() <= 0.1
 }
 
 proof fn narrower_is_shorter(a: Point, b: Point) {
@@ -220,15 +202,10 @@ proof fn compare_on_circle(spore: Point, center: Point, radius: F64, a: Point, b
   claim if is_ahead(center, way, a, b) or is_ahead(center, -way, b, a) { is_nearer(spore, a, b) }
   claim if is_ahead(center, way, b, a) or is_ahead(center, -way, a, b) { is_nearer(spore, b, a) }
 
-  distances.unit_is_direction(spore - center)
   reversing(center, way, a, b)
   reversing(center, way, b, a)
   if (a - center).dot(way) >= (b - center).dot(way) - 2.1e-5 {
     ahead_is_nearer(spore, center, radius, a, b)
-  }
-
-  if (b - center).dot(way) >= (a - center).dot(way) - 2.1e-5 {
-    ahead_is_nearer(spore, center, radius, b, a)
   }
 }
 
@@ -282,9 +259,6 @@ proof fn law_of_cosines(spore: Point, center: Point, radius: F64, place: Point) 
   claim (side * side - third_side_squared(gap, radius, ahead)).abs() <= 0.01
 
   spec (spoke, reach) = (place - center, spore - center)
-  length_bounds(reach)
-  spoke_squared(spoke, radius, 1e-7)
-  prove (side * side - (gap * gap + spoke.dot(spoke) - 2 * spoke.dot(reach))).abs() <= 2e-3
   prove (spoke.dot(reach) - gap * ahead).abs() <= 1e-3
 }
 
@@ -295,10 +269,6 @@ proof fn spoke_squared(spoke: Point, radius: F64, error: F64) {
     (spoke.length() - radius).abs() <= error
   claim is_within(spoke, 10_001)
   claim (spoke.dot(spoke) - radius * radius).abs() <= 20_001 * error + 1e-6
-
-  length_bounds(spoke)
-  prove is_within(spoke, 10_001)
-  prove (spoke.dot(spoke) - spoke.length() * spoke.length()).abs() <= 3e-7
 }
 
 proof fn compare_squares(a: F64, b: F64, gap: F64, radius: F64, ahead_a: F64, ahead_b: F64) {
@@ -307,9 +277,6 @@ proof fn compare_squares(a: F64, b: F64, gap: F64, radius: F64, ahead_a: F64, ah
   require (a * a - third_side_squared(gap, radius, ahead_a)).abs() <= 0.01
   require (b * b - third_side_squared(gap, radius, ahead_b)).abs() <= 0.01
   claim a <= b + 0.7
-
-  prove gap * (ahead_b - ahead_a) <= gap * 2.11e-5 + 1e-6
-  prove a * a <= b * b + 4.3e-5 * b + 0.46
 }
 
 // In any direction, no place on an arc is ahead of the circle's foremost point. If the arc doesn't
@@ -353,7 +320,6 @@ proof fn foremost_is_ahead(center: Point, way: Point, radius: F64, place: Point)
   claim is_ahead(center, way, center + way * radius, place)
 
   shadow_is_shorter(place - center, way)
-  strokes.step_along(center, way, radius)
   both_near_radius(
     (center + way * radius - center).dot(way),
     (place - center).dot(way),
@@ -415,9 +381,6 @@ proof fn an_end_is_ahead(
 proof fn aim_squared(way: Point, radius: F64) {
   require is_direction(way), 400 <= radius <= 10_000
   claim ((way * radius).dot(way * radius) - radius * radius).abs() <= 2e-6
-
-  prove ((way * radius).dot(way * radius) - radius * radius * way.dot(way)).abs() <= 2e-7
-  prove (radius * radius * way.dot(way) - radius * radius).abs() <= 1.5e-6
 }
 
 proof fn scaled_back(a: Point, b: Point, way: Point, radius: F64, bulge: Point) {
@@ -430,8 +393,6 @@ proof fn scaled_back(a: Point, b: Point, way: Point, radius: F64, bulge: Point) 
 
   claim a.dot(way) <= b.dot(way) + 1.8e-5
 
-  turning_keeps_dot(a, way * radius, bulge)
-  turning_keeps_dot(b, way * radius, bulge)
   unscaled(a, b, way, radius)
 }
 
@@ -439,8 +400,6 @@ proof fn unscaled(a: Point, b: Point, way: Point, radius: F64) {
   require is_within(a, 10_001), is_within(b, 10_001), is_within(way, 1.001), 400 <= radius <= 10_000
   require a.dot(way * radius) <= b.dot(way * radius) + 7e-3
   claim a.dot(way) <= b.dot(way) + 1.8e-5
-
-  prove radius * (a.dot(way) - b.dot(way)) <= 7.1e-3
 }
 
 proof fn turning_keeps_dot(a: Point, b: Point, way: Point) {
@@ -448,7 +407,6 @@ proof fn turning_keeps_dot(a: Point, b: Point, way: Point) {
   claim is_within(turned(a, way), 20_300)
   claim (turned(a, way).dot(turned(b, way)) - a.dot(b)).abs() <= 1e-5
 
-  prove (turned(a, way).dot(turned(b, way)) - a.dot(b) * way.dot(way)).abs() <= 5e-6
   prove (a.dot(b) * way.dot(way) - a.dot(b)).abs() <= 3e-6
 }
 
