@@ -17,28 +17,49 @@ for a wrong option, and 1 if the file can't be saved.
 
 ## What's proved, and what's only tested
 
-Proved:
-- Wherever the spore lands, the loop is long enough for the ring and its 15 meters of afterglow to
-  pass all of the grass. That the SVG's animations keep to this length is only tested.
-- A goal's scorer is a mushroom whose run lies in that goal, and no other such run starts sooner.
-  Which runs lie in a goal, sharing a tie, and the glow itself are only tested.
+Proved, for every spore:
+- **Every mushroom is on both ring and chalk at every moment.** It's within 0.82 mm of each, at its
+  keyframes and all through the straight steps between them.
+- **No chalk goes without a mushroom.** Each stroke has one or two that run it from end to end, and
+  whenever the ring passes through a place on the stroke, one of them is under way, give or take
+  0.81 mm of the ring's growth. The exception is a circle whose center is the spore. That a crossing
+  has a mushroom of its own, and only one, is only tested.
+- The loop is long enough for the ring and its 15 meters of afterglow to pass all of the grass.
+- A goal's scorer is a mushroom whose run lies between that goal's posts, and no other such run
+  starts sooner. Sharing a tie, and the glow itself, are only tested.
+- The function that picks colors makes the second mushroom from a first touch the rival of the first,
+  and gives the first to leave a corner the color of the one that arrived. That it's shown all the
+  arrivals, and the rules for other junctions, are only tested.
+
+The proofs stop at the numbers. Writing those as an SVG is only tested: rounding them, putting the
+keyframes in order on the ring's clock, and painting each thing where its numbers say. So is the fact
+that the strokes in pitch.stet make a football pitch.
 
 The compiler checks that a window depends on nothing but its spore and seed. Each run checks that
-every event falls inside the loop.
+every event falls inside the loop, that each goal has a scorer, and that no mushroom's path is halved
+50 times over.
 
-Tested, on generated spores and on ones that lie on or just beside the markings:
-- Every mushroom stays within a millimeter of both ring and chalk, and every crossing has exactly
-  one. These tests play the finished SVG, and compare it with a separate model of the pitch.
-- A first touch brings a ruby and an amber, and colors last along lines and around corners.
+Tested by playing the finished SVG, and comparing it with a separate model of the pitch. The player
+follows every group, `use` and transform, and refuses markup that it doesn't know.
+- Every mushroom is painted upright, within a millimeter of both ring and chalk, and every crossing
+  has exactly one.
+- The painted chalk is all of the markings and nothing else, and lies in front of the glass.
+- The ring is painted around the spore and widens steadily. Each pane is brightest while the ring is
+  on it, and trails, flashes and puffs keep to their mushrooms' colors or times.
+- Each net stands behind its posts. It's dark until a mushroom is between them, and then each half
+  glows in the color of the one that lit it.
+- The loop ends as it began, and repeats for ever.
 
-Tested on generated spores:
-- A goal is dark until a mushroom is between its posts, and then glows in that one's color.
-- The ring widens steadily, each pane is brightest while the ring is on it, and the loop ends as it
-  began.
+Also tested: a first touch brings a ruby and an amber, and colors pass on as NOTES.md says. Most
+tests use generated spores. Those for crossings, colors and goals also use spores that lie on or just
+beside the markings.
 
-test/browser.py plays one window in Chromium, if that's installed. No other browser has been tried.
+If Chromium is installed, test/browser.py plays one window in it, and test/pixels.py checks the
+pixels of one frame. No other browser has been tried.
 
 ## Where things are
 
 In src/, runs.stet finds the crossings, teams.stet colors them, and mushrooms.stet animates them.
-window.stet puts the layers together. NOTES.md has the rules, and the choices that SPEC.md left open.
+window.stet puts the layers together. The main rule's claims are on `route` in mushrooms.stet and
+`find` in runs.stet, and their lemmas are in src/proofs/. NOTES.md has the rules, and the choices
+that SPEC.md left open.
