@@ -18,7 +18,7 @@ for a wrong option, and 1 if the file can't be saved.
 ## What's proved, and what's only tested
 
 Proved, for every spore:
-- **Every mushroom is on both ring and chalk at every moment.** It's within 0.82 mm of each, at its
+- **Every mushroom is on both ring and chalk at every moment.** It's within 0.83 mm of each, at its
   keyframes and all through the straight steps between them.
 - **No chalk goes without a mushroom.** Each stroke has one or two that run it from end to end, and
   whenever the ring passes through a place on the stroke, one of them is under way, give or take
