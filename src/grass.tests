@@ -30,3 +30,16 @@ test "there are many greens, and nothing but greens" (seed: Int) {
     expect color.green() > color.red() and color.green() > color.blue()
   }
 }
+
+// Returns the ring's radius when a pane starts to brighten. `corners` pick the pane out.
+fn waking_radius(spore: Spore, corners: [Text]) -> F64 {
+  panes = of_class(draw(Ring(spore), 1), "pane")
+  [pane] = panes.filter(line => corners.all(corner => line.contains(corner))) else panic("not one")
+  fill = track(pane, "fill")
+  (fill.times[1] * fill.seconds - 1) * 6000
+}
+
+test "the pane that the spore lands in starts to brighten at once" {
+  diamond: List<Text> = ["5500,16720", "11000,16720", "8250,19600"]
+  expect waking_radius(Spore { x: 8250, y: 16_720 }, diamond).is_near(0, 1)
+}
