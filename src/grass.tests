@@ -1,7 +1,28 @@
-import ./player { attribute, numbers, of_class, track }
+import ./model { Place, apart }
+import ./player { Track, attribute, numbers, of_class, track }
+import ./sheets
 import ./spore { Spore }
+import ./window
 
 fn lightness(color: Str) -> F64 { (colors.parse(color) else panic("not a color")).to_oklab().0 }
+
+fn radius_at_key(fill: Track, index: Int) -> F64 { (fill.times[index] * fill.seconds - 1) * 6000 }
+
+// Returns the ring's radius when a pane starts to brighten.
+fn waking_radius(fill: Track) -> F64 {
+  lit = fill.values.find_where(color => color != fill.values[0]) else panic("it never lights")
+  radius_at_key(fill, lit - 1)
+}
+
+test "wherever the ring is, the glass under it has begun to brighten" (spore: Spore, seed: Int) {
+  set_time_limit(120s)
+  center = Place { x: F64(spore.x), y: F64(spore.y) }
+  for pane in sheets.panes(window.draw(spore, seed)) {
+    // Outlines are rounded to the millimeter.
+    woken = waking_radius(pane.fill)
+    for place in pane.places_on_show() { expect woken <= apart(place, center) + 1 }
+  }
+}
 
 test "each pane is at its brightest while the ring is on it" (spore: Spore, seed: Int) {
   for pane in of_class(draw(Ring(spore), seed), "pane") {
@@ -31,15 +52,14 @@ test "there are many greens, and nothing but greens" (seed: Int) {
   }
 }
 
-// Returns the ring's radius when a pane starts to brighten. `corners` pick the pane out.
-fn waking_radius(spore: Spore, corners: [Text]) -> F64 {
-  panes = of_class(draw(Ring(spore), 1), "pane")
-  [pane] = panes.filter(line => corners.all(corner => line.contains(corner))) else panic("not one")
-  fill = track(pane, "fill")
-  (fill.times[1] * fill.seconds - 1) * 6000
+// Returns the changing color of the pane that can be seen at a place.
+fn fill_at(spore: Spore, place: Place) -> Track {
+  [pane] =
+    sheets.panes(window.draw(spore, 1)).filter(one => one.shows_at(place)) else panic("not one")
+  pane.fill
 }
 
 test "the pane that the spore lands in starts to brighten at once" {
-  diamond: List<Text> = ["5500,16720", "11000,16720", "8250,19600"]
-  expect waking_radius(Spore { x: 8250, y: 16_720 }, diamond).is_near(0, 1)
+  fill = fill_at(Spore { x: 8250, y: 16_720 }, Place { x: 8250, y: 16_720 })
+  expect waking_radius(fill).is_near(0, 1)
 }

@@ -1,0 +1,76 @@
+// A slow, plain model of which glass can be seen where, from the finished picture alone.
+import ./model { Place }
+import ./player { Track, numbers }
+import ./scene { Bounds, Scene, Shape }
+
+// Something opaque with straight sides.
+pub data Sheet { corners: List<Place>, bounds: Bounds }
+
+// A pane, its changing color, and the sheets that may hide some of it.
+pub data PaintedPane { sheet: Sheet, fill: Track, in_front: List<Sheet> }
+
+pub fn panes(picture: Str) -> List<PaintedPane> {
+  shapes = Scene(picture).shapes.filter(shape => shape.is_named("pane") or is_opaque(shape))
+  sheets = shapes.map(shape => sheet_of(shape))
+
+  var found = List<PaintedPane>()
+  for i, shape in shapes {
+    if not shape.is_named("pane") { continue }
+    [fill] = shape.lineage[shape.lineage.size - 1].tracks else panic("only its color changes")
+    in_front = sheets[i + 1..].filter(other => are_near(other.bounds, sheets[i].bounds))
+    found.push(PaintedPane { sheet: sheets[i], fill, in_front })
+  }
+
+  found
+}
+
+fn is_opaque(shape: Shape) -> Bool {
+  shape.strength("fill", 0) == 1 and (shape.get("fill", 0) else "").starts_with("#")
+}
+
+fn sheet_of(shape: Shape) -> Sheet {
+  bounds = shape.bounds(0)
+  Bounds { left, top, right, bottom } = bounds
+  corners: List<Place> = if shape.get("d", 0) is some(outline) {
+    pairs = outline.trim_prefix("M").trim_suffix("Z").split(' ').map(pair => numbers(pair))
+    pairs.map(at => shape.place(at[0], at[1], 0))
+  } else {
+    [(left, top), (right, top), (right, bottom), (left, bottom)].map(((x, y)) => Place { x, y })
+  }
+
+  Sheet { corners, bounds }
+}
+
+fn are_near(a: Bounds, b: Bounds) -> Bool {
+  a.left < b.right + 10
+    and b.left < a.right + 10
+    and a.top < b.bottom + 10
+    and b.top < a.bottom + 10
+}
+
+// A place is inside if an odd number of sides pass to its right.
+fn Sheet.covers(self, place: Place) -> Bool {
+  var is_inside = false
+  for i, a in @corners {
+    b = @corners[(i + 1) % @corners.size]
+    if (a.y > place.y) == (b.y > place.y) { continue }
+    if a.x + (b.x - a.x) * (place.y - a.y) / (b.y - a.y) > place.x { is_inside = not is_inside }
+  }
+
+  is_inside
+}
+
+pub fn PaintedPane.shows_at(self, place: Place) -> Bool {
+  @sheet.covers(place) and not @in_front.any(other => other.covers(place))
+}
+
+// Returns the places, on a fine grid, where the pane can be seen.
+pub fn PaintedPane.places_on_show(self) -> List<Place> {
+  Bounds { left, top, right, bottom } = @sheet.bounds
+  grid = List.filled_by(400, i => Place {
+    x: left + (right - left) * (F64(i % 20) + 0.382) / 20,
+    y: top + (bottom - top) * (F64(i / 20) + 0.707) / 20,
+  })
+
+  grid.filter(place => @shows_at(place))
+}
