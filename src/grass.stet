@@ -2,6 +2,7 @@
 import colors { Color }
 import random { Rng }
 import ./animation { key, tween }
+import ./convex
 import ./leading { Glass, Pane }
 import ./palette { lead }
 import ./ring { Ring, afterglow }
@@ -58,11 +59,11 @@ fn glaze(edit rng: Rng, ring: Ring, pane: Pane) -> Text {
     + "<path d=\"{outline}\" fill=\"url(#sheen{rng.below(highlights.size)})\" stroke=\"{lead}\"/>"
 }
 
-// A pane brightens from when the ring reaches a corner until the ring is halfway over, and then
-// cools slowly.
+// A pane brightens from when the ring reaches it until the ring is halfway over, and then cools
+// slowly.
 fn lighting(ring: Ring, pane: Pane, green: Green) -> Text {
-  radii = pane.corners.map(corner => ring.radius_at(corner)).sorted_by(radius => radius)
-  (reached, left) = (radii[0], radii[radii.size - 1])
+  farthest = pane.corners.max_by(corner => ring.radius_at(corner)) else panic("a pane has corners")
+  (reached, left) = (convex.gap(pane.corners, ring.spore.place()), ring.radius_at(farthest))
   tween(ring, "fill", [
     key(reached, "{green.color()}"),
     key((reached + left) / 2, "{green.lit(1).color()}"),

@@ -1,5 +1,5 @@
 import ./model { Place, apart }
-import ./player { Track, attribute, numbers, of_class, track }
+import ./player { Track, attribute, of_class, track }
 import ./sheets
 import ./spore { Spore }
 import ./window
@@ -25,10 +25,10 @@ test "wherever the ring is, the glass under it has begun to brighten" (spore: Sp
 }
 
 test "each pane is at its brightest while the ring is on it" (spore: Spore, seed: Int) {
+  center = Place { x: F64(spore.x), y: F64(spore.y) }
   for pane in of_class(draw(Ring(spore), seed), "pane") {
-    corners =
-      attribute(pane, "d").trim_prefix("M").trim_suffix("Z").split(' ').map(pair => numbers(pair))
-    passes = corners.map(at => 1 + (at[0] - F64(spore.x)).hypot(at[1] - F64(spore.y)) / 6000)
+    landmarks = sheets.outlined(attribute(pane, "d")).landmarks(center)
+    passes = landmarks.map(place => 1 + apart(place, center) / 6000)
 
     fill = track(pane, "fill")
     peak = fill.values.find_max_by(color => lightness(color)) else panic("no colors")

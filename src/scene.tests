@@ -220,6 +220,10 @@ pub fn Shape.bounds(self, seconds: F64) -> Bounds {
     [@place(x, y, seconds), @place(x + width, y + height, seconds)]
   }
 
+  bounds_of(corners)
+}
+
+pub fn bounds_of(corners: [Place]) -> Bounds {
   (xs, ys) = (corners.map(at => at.x).sorted_by(x => x), corners.map(at => at.y).sorted_by(y => y))
   Bounds { left: xs[0], top: ys[0], right: xs[xs.size - 1], bottom: ys[ys.size - 1] }
 }

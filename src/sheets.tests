@@ -1,10 +1,14 @@
 // A slow, plain model of which glass can be seen where, from the finished picture alone.
-import ./model { Place }
+import ./model { Place, apart }
 import ./player { Track, numbers }
 import ./scene { Bounds, Scene, Shape }
 
 // Something opaque with straight sides.
 pub data Sheet { corners: List<Place>, bounds: Bounds }
+
+fn Sheet.new(take corners: List<Place>) -> Sheet {
+  Sheet { bounds: scene.bounds_of(corners), corners }
+}
 
 // A pane, its changing color, and the sheets that may hide some of it.
 pub data PaintedPane { sheet: Sheet, fill: Track, in_front: List<Sheet> }
@@ -29,16 +33,19 @@ fn is_opaque(shape: Shape) -> Bool {
 }
 
 fn sheet_of(shape: Shape) -> Sheet {
-  bounds = shape.bounds(0)
-  Bounds { left, top, right, bottom } = bounds
-  corners: List<Place> = if shape.get("d", 0) is some(outline) {
-    pairs = outline.trim_prefix("M").trim_suffix("Z").split(' ').map(pair => numbers(pair))
-    pairs.map(at => shape.place(at[0], at[1], 0))
-  } else {
-    [(left, top), (right, top), (right, bottom), (left, bottom)].map(((x, y)) => Place { x, y })
+  if shape.get("d", 0) is some(outline) {
+    return Sheet(outlined(outline).corners.map(at => shape.place(at.x, at.y, 0)))
   }
 
-  Sheet { corners, bounds }
+  Bounds { left, top, right, bottom } = shape.bounds(0)
+  corners = [(left, top), (right, top), (right, bottom), (left, bottom)]
+  Sheet(corners.map(((x, y)) => Place { x, y }))
+}
+
+// Reads the `d` of a polygon.
+pub fn outlined(outline: Str) -> Sheet {
+  pairs = outline.trim_prefix("M").trim_suffix("Z").split(' ').map(pair => numbers(pair))
+  Sheet(pairs.map(at => Place { x: at[0], y: at[1] }))
 }
 
 fn are_near(a: Bounds, b: Bounds) -> Bool {
@@ -58,6 +65,23 @@ fn Sheet.covers(self, place: Place) -> Bool {
   }
 
   is_inside
+}
+
+// Returns some places on the sheet, among which are its nearest to `center` and its farthest.
+pub fn Sheet.landmarks(self, center: Place) -> List<Place> {
+  var places = @corners
+  for i, a in @corners {
+    b = @corners[(i + 1) % @corners.size]
+    share = ((center.x - a.x) * (b.x - a.x) + (center.y - a.y) * (b.y - a.y)) / apart(a, b).powi(2)
+    if 0 < share < 1 { places.push(part_way(a, b, share)) }
+  }
+
+  if @covers(center) { places.push(center) }
+  places
+}
+
+fn part_way(a: Place, b: Place, share: F64) -> Place {
+  Place { x: a.x + (b.x - a.x) * share, y: a.y + (b.y - a.y) * share }
 }
 
 pub fn PaintedPane.shows_at(self, place: Place) -> Bool {
