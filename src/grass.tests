@@ -63,3 +63,13 @@ test "the pane that the spore lands in starts to brighten at once" {
   fill = fill_at(Spore { x: 8250, y: 16_720 }, Place { x: 8250, y: 16_720 })
   expect waking_radius(fill).is_near(0, 1)
 }
+
+test "glass that lies partly behind something stays dark until the ring comes out to it" {
+  // These are in the penalty arc's fan, on a petal of the rose, and behind a net.
+  (spore, place, hidden_until) = each(
+    (Spore { x: 11_000, y: 34_000 }, Place { x: 18_000, y: 34_000 }, 5500.0),
+    (Spore { x: 52_500, y: 34_000 }, Place { x: 58_000, y: 35_500 }, 2890.0),
+    (Spore { x: 0, y: 34_000 }, Place { x: -4200, y: 34_000 }, 3400.0),
+  )
+  expect waking_radius(fill_at(spore, place)) >= hidden_until - 1
+}
