@@ -24,6 +24,22 @@ test "wherever the ring is, the glass under it has begun to brighten" (spore: Sp
   }
 }
 
+test "a pane wakes and peaks while the ring is passing what can be seen of it" (
+  spore: Spore,
+  seed: Int,
+) {
+  set_time_limit(120s)
+  center = Place { x: F64(spore.x), y: F64(spore.y) }
+  for pane in sheets.panes(window.draw(spore, seed)) {
+    peak = pane.fill.values.find_max_by(color => lightness(color)) else panic("no colors")
+    (woken, brightest) = (waking_radius(pane.fill), radius_at_key(pane.fill, peak))
+
+    // The slack is for the model's sampling, and is less than the lead hides.
+    expect pane.shows_where(center, radius => radius <= woken + 100)
+    expect pane.shows_where(center, radius => radius >= brightest - 100)
+  }
+}
+
 test "each pane is at its brightest while the ring is on it" (spore: Spore, seed: Int) {
   center = Place { x: F64(spore.x), y: F64(spore.y) }
   for pane in of_class(draw(Ring(spore), seed), "pane") {

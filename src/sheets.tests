@@ -98,3 +98,32 @@ pub fn PaintedPane.places_on_show(self) -> List<Place> {
 
   grid.filter(place => @shows_at(place))
 }
+
+// Whether some of the pane can be seen at a distance from `center` that passes a test. The nearest
+// and farthest such places are `center` itself or on the side of some sheet, so it looks along the
+// sides, every 50 mm.
+pub fn PaintedPane.shows_where(self, center: Place, accepts: fn(F64) -> Bool) -> Bool {
+  if accepts(0) and @sheet.covers(center) and @may_be_clear_at(center) { return true }
+
+  for depth, sheet in [@sheet] + @in_front {
+    for i, a in sheet.corners {
+      b = sheet.corners[(i + 1) % sheet.corners.size]
+      count = (apart(a, b) / 50).ceil().to_int() else panic("a side has a length")
+      for step in 0..count {
+        place = part_way(a, b, F64(step) / F64(count))
+        if not accepts(apart(place, center)) { continue }
+        if (depth == 0 or @sheet.covers(place)) and @may_be_clear_at(place) { return true }
+      }
+    }
+  }
+
+  false
+}
+
+// Outlines are rounded to the millimeter, so this gives a place at a sheet's side the benefit of
+// the doubt.
+fn PaintedPane.may_be_clear_at(self, place: Place) -> Bool {
+  [(1.0, 1.0), (1.0, -1.0), (-1.0, 1.0), (-1.0, -1.0)].any(((right, down)) => {
+    not @in_front.any(other => other.covers(Place { x: place.x + right, y: place.y + down }))
+  })
+}
