@@ -8,3 +8,18 @@ test "the nearest part of a shape is a corner, a side or the place itself" {
   expect gap(square, point(17, 0)) == 7
   expect gap(square, point(4, 6)) == 0
 }
+
+expect gap([point(0, 0), point(10, 0), point(10 - 1e-12, 0), point(0, 10)], point(2, 2)) == 0
+
+test "a square loses just the part that another overlaps" {
+  (right, down) = (F64(each(-11..=11)), F64(each(-11..=11)))
+  pieces = uncovered(square, [square.map(corner => corner + point(right, down))])
+  expect pieces
+    .sum(piece => area(piece))
+    .is_near(100 - max(10 - right.abs(), 0) * max(10 - down.abs(), 0), 1e-9)
+}
+
+test "nothing shows through the joint between two covers" {
+  (a, b) = (point(-20, -19.7), point(30, 30.1))
+  expect uncovered(square, [[a, point(30, -20), b], [a, b, point(-20, 30)]]).is_empty()
+}

@@ -2,12 +2,10 @@
 import ./animation { key, tween }
 import ./geometry { Point, bearing, point }
 import ./palette { lead }
-import ./pitch { End, half_goal_width }
+import ./pitch { End, half_goal_width, net_depth }
 import ./ring { Ring }
 import ./svg
 import ./teams { Mushroom, Team }
-
-const net_depth: F64 = 3400
 
 // Returns the first mushroom to pass between an end's posts.
 fn first_scorer(ring: Ring, end: End, mushrooms: [Mushroom]) -> Mushroom? {

@@ -3,6 +3,7 @@ import colors { Color }
 import random { Rng }
 import ./animation { key, tween }
 import ./convex
+import ./geometry { Point }
 import ./leading { Glass, Pane }
 import ./palette { lead }
 import ./ring { Ring, afterglow }
@@ -31,7 +32,15 @@ const highlights: List<(F64, F64)> = [
 pub fn draw(ring: Ring, seed: Int) -> Text {
   // The spore comes from the seed's stream 0.
   var rng = random.stream(seed, 1), drawn = List<Text>()
-  for pane in leading.cut(edit rng) { drawn.push(glaze(edit rng, ring, pane)) }
+  panes = leading.cut(edit rng)
+  layers = leading.layers(panes)
+  for i, pane in panes {
+    (green, highlight) = (pick_green(edit rng, pane.glass), rng.below(highlights.size))
+
+    // A pane that's wholly hidden isn't drawn.
+    passage = passage_over(ring, convex.uncovered(pane.corners, layers[i + 1..])) else continue
+    drawn.push(glaze(pane, green, highlight, lighting(ring, passage, green)))
+  }
 
   """
     <defs>
@@ -44,26 +53,35 @@ pub fn draw(ring: Ring, seed: Int) -> Text {
 }
 
 // No two sheets of glass are quite alike.
-fn glaze(edit rng: Rng, ring: Ring, pane: Pane) -> Text {
-  usual = typical(pane.glass)
-  green = Green {
+fn pick_green(edit rng: Rng, glass: Glass) -> Green {
+  usual = typical(glass)
+  Green {
     ..usual,
     lightness: usual.lightness + (rng.float() - 0.5) * 0.11,
     hue: usual.hue + (rng.float() - 0.5) * 24,
   }
-
-  light = lighting(ring, pane, green)
-  outline = svg.polygon(pane.corners)
-  glass = "<path class=\"pane\" d=\"{outline}\" fill=\"{green.color()}\">{light}</path>"
-  glass
-    + "<path d=\"{outline}\" fill=\"url(#sheen{rng.below(highlights.size)})\" stroke=\"{lead}\"/>"
 }
 
-// A pane brightens from when the ring reaches it until the ring is halfway over, and then cools
-// slowly.
-fn lighting(ring: Ring, pane: Pane, green: Green) -> Text {
-  farthest = pane.corners.max_by(corner => ring.radius_at(corner)) else panic("a pane has corners")
-  (reached, left) = (convex.gap(pane.corners, ring.spore.place()), ring.radius_at(farthest))
+fn glaze(pane: Pane, green: Green, highlight: Int, light: Str) -> Text {
+  outline = svg.polygon(pane.corners)
+  glass = "<path class=\"pane\" d=\"{outline}\" fill=\"{green.color()}\">{light}</path>"
+  glass + "<path d=\"{outline}\" fill=\"url(#sheen{highlight})\" stroke=\"{lead}\"/>"
+}
+
+// The ring's radius when it reaches something, and when it leaves it.
+data Passage { reached: F64, left: F64 }
+
+// Returns none if there are no pieces.
+fn passage_over(ring: Ring, pieces: [List<Point>]) -> Passage? {
+  gaps = pieces.map(piece => convex.gap(piece, ring.spore.place()))
+  radii = pieces.flat_map(piece => piece.map(corner => ring.radius_at(corner)))
+  Passage { reached: try gaps.min_by(gap => gap), left: try radii.max_by(radius => radius) }
+}
+
+// A pane brightens from when the ring reaches what can be seen of it until the ring is halfway over
+// that, and then cools slowly.
+fn lighting(ring: Ring, passage: Passage, green: Green) -> Text {
+  Passage { reached, left } = passage
   tween(ring, "fill", [
     key(reached, "{green.color()}"),
     key((reached + left) / 2, "{green.lit(1).color()}"),

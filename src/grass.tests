@@ -24,11 +24,7 @@ test "wherever the ring is, the glass under it has begun to brighten" (spore: Sp
   }
 }
 
-test "a pane wakes and peaks while the ring is passing what can be seen of it" (
-  spore: Spore,
-  seed: Int,
-) {
-  set_time_limit(120s)
+fn expect_light_to_keep_to_what_shows(spore: Spore, seed: Int) {
   center = Place { x: F64(spore.x), y: F64(spore.y) }
   for pane in sheets.panes(window.draw(spore, seed)) {
     peak = pane.fill.values.find_max_by(color => lightness(color)) else panic("no colors")
@@ -38,6 +34,18 @@ test "a pane wakes and peaks while the ring is passing what can be seen of it" (
     expect pane.shows_where(center, radius => radius <= woken + 100)
     expect pane.shows_where(center, radius => radius >= brightest - 100)
   }
+}
+
+test "a pane wakes and peaks while the ring is passing what can be seen of it" (
+  spore: Spore,
+  seed: Int,
+) {
+  set_time_limit(120s)
+  expect_light_to_keep_to_what_shows(spore, seed)
+}
+
+test "that holds for a pane that shows only a sharp tip beyond the rose" {
+  expect_light_to_keep_to_what_shows(Spore { x: 0, y: 0 }, 54)
 }
 
 test "each pane is at its brightest while the ring is on it" (spore: Spore, seed: Int) {

@@ -2,12 +2,14 @@
 // each penalty arc and a rose in the center circle.
 import math { tau }
 import random { Rng }
+import ./convex
 import ./geometry { Point, bearing, point }
-import ./pitch { Area, End, apron }
+import ./pitch { Area, End, apron, half_goal_width, net_depth }
 
 // The family of greens that a pane is picked from.
 pub type Glass = moss | emerald | lime | jade | pine
 
+// A pane is convex, and its corners go clockwise.
 pub data Pane { corners: List<Point>, glass: Glass }
 
 data Rectangle { low: Point, high: Point }
@@ -22,6 +24,14 @@ pub fn cut(edit rng: Rng) -> List<Pane> {
   }
 
   panes + rose()
+}
+
+// Returns the outlines of all that can hide a pane, from the back to the front: the panes
+// themselves, and then the nets.
+pub fn layers(panes: [Pane]) -> List<List<Point>> {
+  nets =
+    End.all.map(end => between(end.at(-net_depth, -half_goal_width), end.at(0, half_goal_width)))
+  panes.map(pane => pane.corners) + nets.map(net => net.corners())
 }
 
 fn surround(edit rng: Rng) -> List<Pane> {
@@ -73,6 +83,8 @@ fn between(a: Point, b: Point) -> Rectangle { Rectangle { low: a.min(b), high: a
 // Returns the point that is a share of the way along a rectangle, and a share of the way down it.
 fn Rectangle.at(self, along: F64, down: F64) -> Point { @low + (@high - @low) * point(along, down) }
 
+fn Rectangle.corners(self) -> List<Point> { [@at(0, 0), @at(1, 0), @at(1, 1), @at(0, 1)] }
+
 // Breaks a rectangle into irregular panes, one for each square of a grid.
 fn shatter(edit rng: Rng, area: Rectangle, columns: Int, rows: Int, glass: Glass) -> List<Pane> {
   var sites = List<Point>()
@@ -106,25 +118,14 @@ fn quarries(end: End, area: Area, deep: Int, wide: Int, kinds: [Glass; 2]) -> Li
 
 // Returns the Voronoi cell of a site: the part of the area that's nearer to it than to the others.
 fn cell(area: Rectangle, site: Point, sites: [Point]) -> List<Point> {
-  var corners: List<Point> = [area.at(0, 0), area.at(1, 0), area.at(1, 1), area.at(0, 1)]
+  var corners = area.corners()
   for other in sites {
-    if other != site { corners = trim(corners, (site + other) / 2, other - site) }
+    if other != site {
+      corners = convex.trim(corners, (site + other) / 2, other - site)
+    }
   }
 
   corners
-}
-
-// Cuts a convex shape along a line through `on_line`, and drops the side that `outward` points to.
-fn trim(corners: [Point], on_line: Point, outward: Point) -> List<Point> {
-  var kept = List<Point>()
-  for i, corner in corners {
-    next = corners[(i + 1) % corners.size]
-    (here, there) = ((corner - on_line).dot(outward), (next - on_line).dot(outward))
-    if here <= 0 { kept.push(corner) }
-    if here * there < 0 { kept.push(corner.mix(next, here / (here - there))) }
-  }
-
-  kept
 }
 
 // The wedges spread from the penalty spot, and the penalty area hides all but their tips.

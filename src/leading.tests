@@ -19,6 +19,13 @@ test "broken glass adds up to its rectangle, with no slivers" (seed: Int) {
   expect panes.all(pane => area_of(pane.corners) > 1000 * 1000)
 }
 
+test "every pane is convex and clockwise" (seed: Int) {
+  var rng = random.new(seed)
+  for pane in cut(edit rng) {
+    expect area_of(pane.corners) > 0 and pane.corners.all(corner => covers(pane.corners, corner))
+  }
+}
+
 test "glass covers all of the grass, and nothing else" (seed: Int) {
   var rng = random.new(seed)
   panes = cut(edit rng)

@@ -21,6 +21,7 @@ pub data Area { depth: F64, half_width: F64 }
 pub const penalty_area = Area { depth: 16_500, half_width: 20_160 }
 pub const goal_area = Area { depth: 5500, half_width: 9160 }
 pub const half_goal_width: F64 = 3660
+pub const net_depth: F64 = 3400
 
 pub table End | inward: F64 {
   left        | 1

@@ -10,7 +10,7 @@ fn Sheet.new(take corners: List<Place>) -> Sheet {
   Sheet { bounds: scene.bounds_of(corners), corners }
 }
 
-// A pane, its changing color, and the sheets that may hide some of it.
+// A pane, its changing color, and the sheets that hide some of it.
 pub data PaintedPane { sheet: Sheet, fill: Track, in_front: List<Sheet> }
 
 pub fn panes(picture: Str) -> List<PaintedPane> {
@@ -21,7 +21,13 @@ pub fn panes(picture: Str) -> List<PaintedPane> {
   for i, shape in shapes {
     if not shape.is_named("pane") { continue }
     [fill] = shape.lineage[shape.lineage.size - 1].tracks else panic("only its color changes")
-    in_front = sheets[i + 1..].filter(other => are_near(other.bounds, sheets[i].bounds))
+
+    // A neighbor that only touches the pane hides none of it.
+    places = sheets[i].places()
+    in_front = sheets[i + 1..].filter(other => {
+      overlap(other.bounds, sheets[i].bounds) and places.any(place => other.covers(place))
+    })
+
     found.push(PaintedPane { sheet: sheets[i], fill, in_front })
   }
 
@@ -48,11 +54,8 @@ pub fn outlined(outline: Str) -> Sheet {
   Sheet(pairs.map(at => Place { x: at[0], y: at[1] }))
 }
 
-fn are_near(a: Bounds, b: Bounds) -> Bool {
-  a.left < b.right + 10
-    and b.left < a.right + 10
-    and a.top < b.bottom + 10
-    and b.top < a.bottom + 10
+fn overlap(a: Bounds, b: Bounds) -> Bool {
+  a.left < b.right and b.left < a.right and a.top < b.bottom and b.top < a.bottom
 }
 
 // A place is inside if an odd number of sides pass to its right.
@@ -88,15 +91,21 @@ pub fn PaintedPane.shows_at(self, place: Place) -> Bool {
   @sheet.covers(place) and not @in_front.any(other => other.covers(place))
 }
 
-// Returns the places, on a fine grid, where the pane can be seen.
-pub fn PaintedPane.places_on_show(self) -> List<Place> {
-  Bounds { left, top, right, bottom } = @sheet.bounds
+// Returns places all over the sheet: a fine grid, and one just inside each corner.
+fn Sheet.places(self) -> List<Place> {
+  Bounds { left, top, right, bottom } = @bounds
   grid = List.filled_by(400, i => Place {
     x: left + (right - left) * (F64(i % 20) + 0.382) / 20,
     y: top + (bottom - top) * (F64(i / 20) + 0.707) / 20,
   })
 
-  grid.filter(place => @shows_at(place))
+  count = F64(@corners.size)
+  middle = Place { x: @corners.sum(at => at.x) / count, y: @corners.sum(at => at.y) / count }
+  (grid + @corners.map(corner => part_way(corner, middle, 0.01))).filter(place => @covers(place))
+}
+
+pub fn PaintedPane.places_on_show(self) -> List<Place> {
+  @sheet.places().filter(place => @shows_at(place))
 }
 
 // Whether some of the pane can be seen at a distance from `center` that passes a test. The nearest
