@@ -50,3 +50,28 @@ test "as painted, a flash or a puff starts when the ring gets to it" (spore: Spo
       and shape.strength("fill", reached + 0.001) == 1
   }
 }
+
+test "as painted, a trail is strongest at the ring, and clear ahead of it and far behind" (
+  spore: Spore,
+) {
+  picture = Scene(window.draw(spore, 1))
+  for team in Team.all {
+    wake = picture.by_id["{team.name}-wake"]
+    expect wake.get("gradientUnits", 0) == "userSpaceOnUse"
+    expect wake.get("cx", 0) == "{spore.x}" and wake.get("cy", 0) == "{spore.y}"
+    expect wake.get("fx", 0) is none and wake.get("fy", 0) is none
+
+    // A gradient's first and last stops go on beyond its ends.
+    stops = wake.children
+    (behind, at_ring, ahead) = (stops[0], stops[stops.size - 2], stops[stops.size - 1])
+    expect behind.get("stop-opacity", 0) == "0" and ahead.get("stop-opacity", 0) == "0"
+    expect at_ring.get("offset", 0) == "1" and at_ring.get("stop-opacity", 0) is none
+  }
+}
+
+test "as painted, a flash is a star and a puff is specks" {
+  picture = Scene(window.draw(Spore.from_seed(1), 1))
+  (kind, tag) = each(("flash", "path"), ("puff", "circle"))
+  shapes = picture.named(kind)
+  expect not shapes.is_empty() and shapes.all(shape => shape.tag() == tag)
+}
