@@ -7,7 +7,9 @@
 - **What if the ring lies along the chalk?** A spore at the very center of a chalk circle makes a
   ring that covers it for an instant and never crosses it. Here that circle gets no mushrooms.
 - **How exact is "exactly"?** An SVG animation moves in straight steps between keyframes. Here the
-  steps keep within a millimeter of the ring and the chalk, on a pitch 105 meters long.
+  steps keep within a millimeter of the ring and the chalk, on a pitch 105 meters long. Where the
+  two all but lie along each other, as just after a first touch, that can be some 15 cm along the
+  chalk from the true crossing, or about a pixel. Closer would take more keyframes and a larger file.
 
 ## What must always hold
 1. Every mushroom stands on both the ring and the chalk, at every moment.
@@ -26,6 +28,8 @@
 - Where two mushrooms meet and the chalk leads on away from the spore, it still has a crossing, so
   one carries on. They both vanish only where it doesn't.
 - If a ruby and an amber burst out between the posts, both score, and each lights half of the goal.
+- A pane lights as a whole, from when the ring reaches the part of it that can be seen. It's
+  brightest when the ring is halfway over that part, and dark again when the ring is 15 meters past.
 - A goal glows until the loop's last second or so, and then fades.
 - The center spot and the penalty spots are chalked as circles a meter wide, and get mushrooms like
   any other chalk. The nets and the border aren't chalk.

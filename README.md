@@ -44,8 +44,10 @@ follows every group, `use` and transform, and refuses markup that it doesn't kno
 - Every mushroom is painted upright, within a millimeter of both ring and chalk, and every crossing
   has exactly one.
 - The painted chalk is all of the markings and nothing else, and lies in front of the glass.
-- The ring is painted around the spore and widens steadily. Each pane is brightest while the ring is
-  on it, and trails, flashes and puffs keep to their mushrooms' colors or times.
+- The ring is painted around the spore and widens steadily. Trails, flashes and puffs keep to their
+  mushrooms' colors or times.
+- Each pane starts to brighten when the ring reaches the part of it that can be seen, and is at its
+  brightest before the ring has left that part.
 - Each net stands behind its posts. It's dark until a mushroom is between them, and then each half
   glows in the color of the one that lit it.
 - The loop ends as it began, and repeats for ever.
