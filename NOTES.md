@@ -1,25 +1,28 @@
 # Notes
 
 ## Open questions
-- **Does the second goal glow too?** "The first to pass between the posts sets that goal glowing"
-  could mean one goal in a match. Here each goal is lit by its own first mushroom, so both glow in
-  the end.
-- **What if the ring lies along the chalk?** A spore at the very center of a chalk circle makes a
-  ring that covers it for an instant and never crosses it. Here that circle gets no mushrooms.
-- **How exact is "exactly"?** An SVG animation moves in straight steps between keyframes. Here the
-  steps keep within a millimeter of the ring and the chalk, on a pitch 105 meters long. Where the
-  two all but lie along each other, as just after a first touch, that can be some 15 cm along the
-  chalk from the true crossing, or about a pixel. Closer would take more keyframes and a larger file.
+- **Which of the seed's spores follow the placed ones?** Here a placed spore takes the place of the
+  seed's, so the third turn gets the seed's third spore however many are placed. The other reading
+  is that the seed's first spore comes straight after the last placed one.
 
 ## What must always hold
-1. Every mushroom stands on both the ring and the chalk, at every moment.
-2. Every crossing of ring and chalk has its mushroom, and only one.
+1. Every mushroom stands on both the ring and the chalk, at every moment of every turn. Within a
+   millimeter is exact enough.
+2. Every crossing of ring and chalk has its mushroom, and only one. A ring that lies along a circle
+   doesn't cross it.
 3. When the ring first touches a line, one ruby and one amber mushroom set off, and no mushroom
    changes color as it runs along a line or turns a corner.
-4. A goal starts to glow when the first mushroom passes between its posts, and never before.
-5. The ring widens steadily and clears the farthest corner before the next spore wakes, so the loop
-   has no jump.
-6. The same seed and spore always give the same window.
+4. In each turn, each goal starts to glow when its own first mushroom passes between its posts, and
+   never before.
+5. Only one ring is ever on the grass. It widens steadily, and clears the farthest corner before the
+   next spore wakes. The loop has no jump.
+6. The same seed and spores always give the same window. A spore's turn lasts as long, and plays the
+   same game, as its window alone.
+7. Only the goal that's lit first in a turn counts, or both if they light at the very same instant.
+   It gives a point to each color that lights it.
+8. At every moment until the score fades, the scoreboard shows just the goals that have counted so
+   far, and agrees with the report.
+9. The scoreboard never hides chalk or a mushroom.
 
 ## Other rules
 - A mushroom stands on the crossing with its foot, and is drawn upright.
@@ -27,14 +30,24 @@
   color of the one that leads into it. Two that set off in opposite directions are ruby and amber.
 - Where two mushrooms meet and the chalk leads on away from the spore, it still has a crossing, so
   one carries on. They both vanish only where it doesn't.
-- If a ruby and an amber burst out between the posts, both score, and each lights half of the goal.
+- If a ruby and an amber burst out between the posts, each lights half of the goal.
 - A pane lights as a whole, from when the ring reaches the part of it that can be seen. It's
   brightest when the ring is halfway over that part, and dark again when the ring is 15 meters past.
-- A goal glows until the loop's last second or so, and then fades.
+- A goal glows until its turn's last second or so, and then fades. Its football comes and goes with
+  the glow.
+- A ruby goal's glow doesn't muddy the grass, or hide ruby mushrooms.
 - The center spot and the penalty spots are chalked as circles a meter wide, and get mushrooms like
   any other chalk. The nets and the border aren't chalk.
-- The spore takes a second to land, and the ring grows by 6 meters a second. So a loop lasts from 16
-  to 26 seconds, and each loop replays the same game.
+- The spore takes a second to land, and is easy to see as it falls. The ring grows by 6 meters a
+  second, so a turn lasts from 16 to 26 seconds. Each loop replays the same match.
 - A spore is placed to the nearest millimeter, and one off the pitch is refused.
-- With `--spore`, the seed only changes the glass.
-- `--out` replaces a file that's already there.
+- The seed's first, second and later spores depend on the seed alone. If every spore is placed, the
+  seed only changes the glass, which is cut once for the whole match.
+- The scoreboard's numerals need no font, and can be read in a window 800 pixels wide.
+- Only the lamp of the turn that's being played is lit, and none at full time.
+- Full time lasts three seconds. The score shows for two, and in the third the scoreboard fades back
+  to 0-0 and the first lamp. In a draw, each jewel shines in its own color.
+- A window of one spore has no scoreboard, football or full time, but its report still has a score.
+- The report lists only the goals that count, left before right. Its times run from the loop's start,
+  to the nearest hundredth of a second, with halves rounded up.
+- `--out` replaces a file that's already there. If saving fails, no report is printed.
