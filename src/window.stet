@@ -64,13 +64,14 @@ fn widening_ring(fairy_ring: Ring) -> Text {
     """
 }
 
-// The spore shrinks as it falls away from the viewer, and fades once its ring has gone.
+// The spore appears almost at once, while it's large. It shrinks as it falls away from the viewer,
+// and fades once its ring has gone.
 fn landing_spore(fairy_ring: Ring) -> Text {
   (first, last) = (F64(ring.first_radius), fairy_ring.last_radius())
-  fall = transform(fairy_ring, "scale", [key(first, "5"), key(first / 2, "2.2"), key(0, "1")])
+  fall = transform(fairy_ring, "scale", [key(first, "5"), key(first / 4, "3"), key(0, "1")])
   fade = tween(fairy_ring, "opacity", [
     key(first, "0"),
-    key(0, "1"),
+    key(first * 0.9, "1"),
     key(last - F64(ring.afterglow), "1"),
     key(last, "0"),
   ])

@@ -97,6 +97,16 @@ test "as painted, the spore lands at the ring's center, on panes that lie where 
   expect picture.named("pane").all(pane => pane.place(center.x, center.y, 0) == center)
 }
 
+test "as painted, the falling spore is solid, pale and larger than it lands" (spore: Spore) {
+  [falling] =
+    Scene(draw(spore, 1)).shapes.filter(shape => shape.get("r", 0) == "560") else panic("one spore")
+  expect falling.get("fill", 0) == "#fffde6"
+  for seconds in [0.11, 0.3, 0.5, 0.8] {
+    expect falling.strength("fill", seconds) == 1 and falling.strength("stroke", seconds) == 1
+    expect apart(falling.place(560, 0, seconds), falling.center(seconds)) > 1400
+  }
+}
+
 test "the loop's last frame is its first" (spore: Spore, seed: Int) {
   picture = draw(spore, seed)
   for found in tracks(picture) {
