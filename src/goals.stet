@@ -5,7 +5,7 @@ import ./palette { lead }
 import ./pitch { End, half_goal_width, net_depth }
 import ./ring { Ring }
 import ./svg
-import ./teams { Mushroom, Team }
+import ./teams { Mushroom }
 
 // Returns the first mushroom to pass between an end's posts.
 fn first_scorer(ring: Ring, end: End, mushrooms: [Mushroom]) -> Mushroom? {
@@ -46,7 +46,8 @@ spec fn is_between_posts(end: End, place: Point) -> Bool {
 pub fn draw(ring: Ring, mushrooms: [Mushroom]) -> Text {
   """
     <defs>
-    {Team.all.map(team => blaze(team)).join("\n")}
+    {ruby_blaze()}
+    {amber_blaze()}
     </defs>
     {End.all.map(end => goal(ring, end, mushrooms)).join("\n")}
     """
@@ -80,9 +81,10 @@ fn goal(ring: Ring, end: End, mushrooms: [Mushroom]) -> Text {
     """
 }
 
-// The lower half of a glowing goal: a pool of light, rays over the pitch, and the net itself.
-fn blaze(team: Team) -> Text {
-  tones = palette.tones(team)
+// A blaze is the lower half of a glowing goal. Amber's is a pool of light, rays over the pitch, and
+// the net itself.
+fn amber_blaze() -> Text {
+  tones = palette.tones(:amber)
   var rays = ""
   for i in 0..6 {
     way = bearing((F64(i) + 0.5) / 24)
@@ -93,12 +95,29 @@ fn blaze(team: Team) -> Text {
   }
 
   """
-    <radialGradient id="{team.name}-light" gradientUnits="userSpaceOnUse" cx="0" cy="0" r="15000">
+    <radialGradient id="amber-light" gradientUnits="userSpaceOnUse" cx="0" cy="0" r="15000">
     <stop offset="0.1" stop-color="{tones.bright}"/><stop offset="0.4" stop-color="{tones.body}" stop-opacity="0.8"/><stop offset="1" stop-color="{tones.body}" stop-opacity="0"/>
     </radialGradient>
-    <g id="{team.name}-blaze" fill="url(#{team.name}-light)">
+    <g id="amber-blaze" fill="url(#amber-light)">
     <rect x="{-pitch.apron}" width="{15_000 + pitch.apron}" height="15000" fill-opacity="0.6"/>
     <path d="{rays}"/>
+    <rect x="{-net_depth}" width="{net_depth}" height="{half_goal_width}"/>
+    </g>
+    """
+}
+
+// Red light over green glass makes brown, so ruby's blaze has no pool. Its rays are solid splinters
+// with clear grass between them, and are paler than a cap, so that a mushroom stands out.
+fn ruby_blaze() -> Text {
+  rays = List.filled_by(6, i => {
+    way = bearing((F64(i) + 0.5) / 24)
+    (tip, aside) = (way * if i % 2 == 0 { 14_000 } else { 10_500 }, way.perpendicular() * 450)
+    svg.polygon([point(0, 0), tip / 2 + aside, tip, tip / 2 - aside])
+  })
+
+  """
+    <g id="ruby-blaze" fill="{palette.tones(:ruby).bright}">
+    <path d="{rays.join("")}"/>
     <rect x="{-net_depth}" width="{net_depth}" height="{half_goal_width}"/>
     </g>
     """

@@ -1,7 +1,9 @@
+import colors
 import ./model { Place }
 import ./player { of_class, track }
 import ./scene { Bounds, Scene }
 import ./spore { Spore }
+import ./teams { Team }
 import ./window
 
 fn glow_of(spore: Spore, end: End) -> Text { of_class(window.draw(spore, 1), "{end.name}-goal")[0] }
@@ -117,4 +119,17 @@ test "as painted, each half of a goal glows in the color of the mushroom that li
 test "that holds for a shared goal, and for a first touch at a post" {
   spore = Spore { x: each(0, 11_000, 70_000), y: each(30_339, 30_340, 30_341, 34_000, 37_660) }
   for end in End.all { expect_each_half_in_its_scorers_color(spore, end) }
+}
+
+fn lightness(color: Str) -> F64 { (colors.parse(color) else panic("not a color")).to_oklab().0 }
+
+test "as painted, a ruby glow mixes no red into the grass, and is paler than a ruby cap" {
+  glow = Scene(window.draw(Spore.from_seed(12), 1)).named("ruby-blaze")
+  lit = glow.filter(shape => shape.is_named("left-goal"))
+  expect lit.size == 4
+  for shape in lit {
+    color = shape.get("fill", 8) else panic("it has no color")
+    expect color.starts_with("#") and shape.strength("fill", 8) == 1
+    expect lightness(color) > lightness(palette.tones(:ruby).body) + 0.12
+  }
 }
