@@ -1,43 +1,65 @@
-// SVG animations that all run on the ring's clock, and so stay in step however long they loop.
-import ./ring { Ring }
+// SVG animations that all last for the whole loop, and so stay in step however long they play.
+// Within a turn, they run on its ring's clock.
+import ./schedule { Turn }
 
-// The value that an attribute has when the ring reaches a radius.
+// The value that an attribute has when a turn's ring reaches a radius.
 pub data Keyframe { radius: F64, value: Text }
 
 pub fn key(radius: F64, value: Str) -> Keyframe { Keyframe { radius, value } }
 
+// The value that an attribute has at a time from the loop's start.
+pub data Cue { time: F64, value: Text }
+
+pub fn cue(time: F64, value: Str) -> Cue { Cue { time, value } }
+
+pub fn cues(turn: Turn, keys: [Keyframe]) -> List<Cue> {
+  keys.map(frame => cue(time_in(turn, frame.radius), frame.value))
+}
+
 // Moves an attribute evenly from each keyframe to the next. It rests before the first and after the
 // last.
-pub fn tween(ring: Ring, attribute: Str, keys: [Keyframe]) -> Text {
-  "<animate attributeName=\"{attribute}\" {timeline(ring, keys)}/>"
+pub fn tween(turn: Turn, attribute: Str, keys: [Keyframe]) -> Text {
+  tween_loop(turn.loop_seconds, attribute, cues(turn, keys))
+}
+
+// The same for an attribute that changes in more than one turn.
+pub fn tween_loop(loop_seconds: Int, attribute: Str, steps: [Cue]) -> Text {
+  "<animate attributeName=\"{attribute}\" {timeline(loop_seconds, steps)}/>"
 }
 
 // The same for a transform, such as "translate" or "scale".
-pub fn transform(ring: Ring, kind: Str, keys: [Keyframe]) -> Text {
-  "<animateTransform attributeName=\"transform\" type=\"{kind}\" {timeline(ring, keys)}/>"
+pub fn transform(turn: Turn, kind: Str, keys: [Keyframe]) -> Text {
+  steps = timeline(turn.loop_seconds, cues(turn, keys))
+  "<animateTransform attributeName=\"transform\" type=\"{kind}\" {steps}/>"
 }
 
 // Shows a hidden element from the very instant of one radius until that of another.
-pub fn shown_between(ring: Ring, from: F64, until: F64) -> Text {
-  times = "0;{key_time(ring, from)};{key_time(ring, until)};1"
-  steps = "calcMode=\"discrete\" keyTimes=\"{times}\" values=\"hidden;visible;hidden;hidden\""
-  "<animate attributeName=\"visibility\" {steps} {looping(ring)}/>"
+pub fn shown_between(turn: Turn, from: F64, until: F64) -> Text {
+  times = [from, until].map(radius => key_time(turn.loop_seconds, time_in(turn, radius))).join(";")
+  steps = "calcMode=\"discrete\" keyTimes=\"0;{times};1\" values=\"hidden;visible;hidden;hidden\""
+  "<animate attributeName=\"visibility\" {steps} {looping(turn.loop_seconds)}/>"
 }
 
-fn timeline(ring: Ring, keys: [Keyframe]) -> Text {
-  require keys.size > 0
-
-  times = keys.map(frame => key_time(ring, frame.radius)).join(";")
-  values = keys.map(frame => frame.value).join(";")
-  (first, last) = (keys[0].value, keys[keys.size - 1].value)
-  "keyTimes=\"0;{times};1\" values=\"{first};{values};{last}\" {looping(ring)}"
+fn time_in(turn: Turn, radius: F64) -> F64 {
+  if not (0 <= turn.ring.progress(radius) <= 1) { panic("every event is inside its turn") }
+  turn.time_at(radius)
 }
 
-// Eight places time the ring to two thousandths of a millimeter.
-fn key_time(ring: Ring, radius: F64) -> Text {
-  progress = ring.progress(radius)
+fn timeline(loop_seconds: Int, steps: [Cue]) -> Text {
+  require steps.size > 0
+
+  times = steps.map(step => key_time(loop_seconds, step.time)).join(";")
+  values = steps.map(step => step.value).join(";")
+  (first, last) = (steps[0].value, steps[steps.size - 1].value)
+  "keyTimes=\"0;{times};1\" values=\"{first};{values};{last}\" {looping(loop_seconds)}"
+}
+
+// Eight places time the ring to two thousandths of a millimeter in a loop of half a minute, and
+// nine do in the longest match.
+fn key_time(loop_seconds: Int, time: F64) -> Text {
+  progress = time / F64(loop_seconds)
   if not (0 <= progress <= 1) { panic("every event is inside the loop") }
-  progress.round_to(8).without_exponent()
+  progress.round_to(if loop_seconds <= 30 { 8 } else { 9 }).without_exponent()
 }
 
-fn looping(ring: Ring) -> Text { "dur=\"{ring.seconds}s\" repeatCount=\"indefinite\"" }
+fn looping(loop_seconds: Int) -> Text { "dur=\"{loop_seconds}s\" repeatCount=\"indefinite\"" }

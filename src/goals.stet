@@ -4,6 +4,7 @@ import ./geometry { Point, bearing, point }
 import ./palette { lead }
 import ./pitch { End, half_goal_width, net_depth }
 import ./ring { Ring }
+import ./schedule { Turn }
 import ./svg
 import ./teams { Mushroom }
 
@@ -43,18 +44,31 @@ spec fn is_between_posts(end: End, place: Point) -> Bool {
   place.x == (if end is :left { 0.0 } else { 105_000.0 }) and 30_340 <= place.y <= 37_660
 }
 
-pub fn draw(ring: Ring, mushrooms: [Mushroom]) -> Text {
+pub fn draw(turns: [Turn]) -> Text {
   """
     <defs>
     {ruby_blaze()}
     {amber_blaze()}
     </defs>
-    {End.all.map(end => goal(ring, end, mushrooms)).join("\n")}
+    {End.all.map(end => goal(turns, end)).join("\n")}
     """
 }
 
 // A goal is drawn with the middle of its line at the origin, and the pitch to the right.
-fn goal(ring: Ring, end: End, mushrooms: [Mushroom]) -> Text {
+fn goal(turns: [Turn], end: End) -> Text {
+  net = "x=\"{-net_depth}\" y=\"{-half_goal_width}\" width=\"{net_depth}\" height=\"{2 * half_goal_width}\""
+  """
+    <g transform="translate({svg.pair(end.at(0, 0))}) scale({end.inward},1)">
+    <rect {net} fill="#7d9c9a"/>
+    {turns.map(turn => glow(turn, end)).join("\n")}
+    <path d="{mesh()}" fill="none" stroke="{lead}" stroke-width="130"/>
+    <rect {net} fill="none" stroke="{lead}" stroke-width="420"/>
+    </g>
+    """
+}
+
+fn glow(turn: Turn, end: End) -> Text {
+  (ring, mushrooms) = (turn.ring, turn.mushrooms)
   scorer = first_scorer(ring, end, mushrooms) else panic("the ring sweeps all of the goal line")
 
   // Rivals that burst out between the posts both score, and each lights the half that it runs to.
@@ -63,22 +77,14 @@ fn goal(ring: Ring, end: End, mushrooms: [Mushroom]) -> Text {
   lower = tied.first_where(other => other.run.to.y > other.run.from.y) else scorer
 
   (scored, last) = (ring.radius_at(scorer.run.from), ring.last_radius())
-  glow = tween(ring, "opacity", [
+  fade = tween(turn, "opacity", [
     key(scored, "0"),
     key(scored + 900, "1"),
     key(last - 7000, "1"),
     key(last, "0"),
   ])
   halves = "<use href=\"#{upper.team.name}-blaze\" transform=\"scale(1,-1)\"/><use href=\"#{lower.team.name}-blaze\"/>"
-  net = "x=\"{-net_depth}\" y=\"{-half_goal_width}\" width=\"{net_depth}\" height=\"{2 * half_goal_width}\""
-  """
-    <g transform="translate({svg.pair(end.at(0, 0))}) scale({end.inward},1)">
-    <rect {net} fill="#7d9c9a"/>
-    <g class="{end.name}-goal" opacity="0">{glow}{halves}</g>
-    <path d="{mesh()}" fill="none" stroke="{lead}" stroke-width="130"/>
-    <rect {net} fill="none" stroke="{lead}" stroke-width="420"/>
-    </g>
-    """
+  "<g class=\"{end.name}-goal\" opacity=\"0\">{fade}{halves}</g>"
 }
 
 // A blaze is the lower half of a glowing goal. Amber's is a pool of light, rays over the pitch, and

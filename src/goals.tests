@@ -6,7 +6,9 @@ import ./spore { Spore }
 import ./teams { Team }
 import ./window
 
-fn glow_of(spore: Spore, end: End) -> Text { of_class(window.draw(spore, 1), "{end.name}-goal")[0] }
+fn glow_of(spore: Spore, end: End) -> Text {
+  of_class(window.draw([spore], 1), "{end.name}-goal")[0]
+}
 
 // Returns how many seconds the ring takes to get between an end's posts.
 fn time_of_goal(spore: Spore, end: End) -> F64 {
@@ -71,7 +73,7 @@ fn net_of(end: End, top: F64, bottom: F64) -> Bounds {
 }
 
 test "as painted, each net stands behind its posts" {
-  (end, picture) = (each(End.all), Scene(window.draw(Spore.from_seed(1), 1)))
+  (end, picture) = (each(End.all), Scene(window.draw([Spore.from_seed(1)], 1)))
   nets = picture.shapes
     .filter(shape => shape.tag() != "circle" and not (shape.get("d", 0) else "").contains("A"))
     .filter(shape => shape.bounds(0) == net_of(end, 30_340, 37_660))
@@ -83,7 +85,7 @@ test "as painted, each net stands behind its posts" {
 
 // Judges the glow by the painted mushrooms alone.
 fn expect_each_half_in_its_scorers_color(spore: Spore, end: End) {
-  picture = Scene(window.draw(spore, 1))
+  picture = Scene(window.draw([spore], 1))
   scored = time_of_goal(spore, end)
   line = if end is :left { 0.0 } else { 105_000.0 }
 
@@ -124,7 +126,7 @@ test "that holds for a shared goal, and for a first touch at a post" {
 fn lightness(color: Str) -> F64 { (colors.parse(color) else panic("not a color")).to_oklab().0 }
 
 test "as painted, a ruby glow mixes no red into the grass, and is paler than a ruby cap" {
-  glow = Scene(window.draw(Spore.from_seed(12), 1)).named("ruby-blaze")
+  glow = Scene(window.draw([Spore.from_seed(12)], 1)).named("ruby-blaze")
   lit = glow.filter(shape => shape.is_named("left-goal"))
   expect lit.size == 4
   for shape in lit {

@@ -1,12 +1,13 @@
-// Colors the panes, and lights each one as the ring passes over it.
+// Colors the panes, and lights each one as each ring passes over it.
 import colors { Color }
 import random { Rng }
-import ./animation { key, tween }
+import ./animation { Cue, key }
 import ./convex
 import ./geometry { Point }
 import ./leading { Glass, Pane }
 import ./palette { lead }
 import ./ring { Ring, afterglow }
+import ./schedule { Schedule, Turn }
 import ./svg
 
 // A color in OKLCH, with its hue in degrees.
@@ -29,7 +30,7 @@ const highlights: List<(F64, F64)> = [
   (0.75, 0.7),
 ]
 
-pub fn draw(ring: Ring, seed: Int) -> Text {
+pub fn draw(schedule: Schedule, seed: Int) -> Text {
   // The spore comes from the seed's stream 0.
   var rng = random.stream(seed, 1), drawn = List<Text>()
   panes = leading.cut(edit rng)
@@ -38,8 +39,11 @@ pub fn draw(ring: Ring, seed: Int) -> Text {
     (green, highlight) = (pick_green(edit rng, pane.glass), rng.below(highlights.size))
 
     // A pane that's wholly hidden isn't drawn.
-    passage = passage_over(ring, convex.uncovered(pane.corners, layers[i + 1..])) else continue
-    drawn.push(glaze(pane, green, highlight, lighting(ring, passage, green)))
+    pieces = convex.uncovered(pane.corners, layers[i + 1..])
+    if pieces.is_empty() { continue }
+
+    cues = schedule.turns.flat_map(turn => lighting(turn, pieces, green))
+    drawn.push(glaze(pane, green, highlight, animation.tween_loop(schedule.seconds, "fill", cues)))
   }
 
   """
@@ -80,9 +84,9 @@ fn passage_over(ring: Ring, pieces: [List<Point>]) -> Passage? {
 
 // A pane brightens from when the ring reaches what can be seen of it until the ring is halfway over
 // that, and then cools slowly.
-fn lighting(ring: Ring, passage: Passage, green: Green) -> Text {
-  Passage { reached, left } = passage
-  tween(ring, "fill", [
+fn lighting(turn: Turn, pieces: [List<Point>], green: Green) -> List<Cue> {
+  Passage { reached, left } = passage_over(turn.ring, pieces) else panic("some of the pane shows")
+  animation.cues(turn, [
     key(reached, "{green.color()}"),
     key((reached + left) / 2, "{green.lit(1).color()}"),
     key(left + F64(afterglow) / 4, "{green.lit(0.45).color()}"),

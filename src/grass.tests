@@ -17,7 +17,7 @@ fn waking_radius(fill: Track) -> F64 {
 test "wherever the ring is, the glass under it has begun to brighten" (spore: Spore, seed: Int) {
   set_time_limit(120s)
   center = Place { x: F64(spore.x), y: F64(spore.y) }
-  for pane in sheets.panes(window.draw(spore, seed)) {
+  for pane in sheets.panes(window.draw([spore], seed)) {
     // Outlines are rounded to the millimeter.
     woken = waking_radius(pane.fill)
     for place in pane.places_on_show() { expect woken <= apart(place, center) + 1 }
@@ -26,7 +26,7 @@ test "wherever the ring is, the glass under it has begun to brighten" (spore: Sp
 
 fn expect_light_to_keep_to_what_shows(spore: Spore, seed: Int) {
   center = Place { x: F64(spore.x), y: F64(spore.y) }
-  for pane in sheets.panes(window.draw(spore, seed)) {
+  for pane in sheets.panes(window.draw([spore], seed)) {
     peak = pane.fill.values.find_max_by(color => lightness(color)) else panic("no colors")
     (woken, brightest) = (waking_radius(pane.fill), radius_at_key(pane.fill, peak))
 
@@ -50,7 +50,7 @@ test "that holds for a pane that shows only a sharp tip beyond the rose" {
 
 test "each pane is at its brightest while the ring is on it" (spore: Spore, seed: Int) {
   center = Place { x: F64(spore.x), y: F64(spore.y) }
-  for pane in of_class(draw(Ring(spore), seed), "pane") {
+  for pane in of_class(draw(Schedule([spore]), seed), "pane") {
     landmarks = sheets.outlined(attribute(pane, "d")).landmarks(center)
     passes = landmarks.map(place => 1 + apart(place, center) / 6000)
 
@@ -67,8 +67,8 @@ test "each pane is at its brightest while the ring is on it" (spore: Spore, seed
 }
 
 test "there are many greens, and nothing but greens" (seed: Int) {
-  fills =
-    of_class(draw(Ring(Spore { x: 0, y: 0 }), seed), "pane").map(pane => attribute(pane, "fill"))
+  fills = of_class(draw(Schedule([Spore { x: 0, y: 0 }]), seed), "pane")
+    .map(pane => attribute(pane, "fill"))
   expect Set.of(fills).size > 200
   for fill in fills {
     color = colors.parse(fill) else panic("not a color")
@@ -79,7 +79,7 @@ test "there are many greens, and nothing but greens" (seed: Int) {
 // Returns the changing color of the pane that can be seen at a place.
 fn fill_at(spore: Spore, place: Place) -> Track {
   [pane] =
-    sheets.panes(window.draw(spore, 1)).filter(one => one.shows_at(place)) else panic("not one")
+    sheets.panes(window.draw([spore], 1)).filter(one => one.shows_at(place)) else panic("not one")
   pane.fill
 }
 

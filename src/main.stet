@@ -16,7 +16,7 @@ Options is cli.Cli {
 
 fn main() -> u8 {
   options = cli.read<Options>("touchline") catch e { return cli.report(e) }
-  picture = window.draw(options.spore else Spore.from_seed(options.seed), options.seed)
+  picture = window.draw([options.spore else Spore.from_seed(options.seed)], options.seed)
   io.save_or_print(options.out?.path(), add => add(picture)) catch e {
     return io.report(1, "touchline: {e}")
   }

@@ -136,3 +136,33 @@ pub fn awkward_spores() -> List<Spore> {
 
   spores
 }
+
+// Returns a long match, most of whose spores are awkward.
+pub fn nine_spores() -> List<Spore> {
+  places = [
+    (0, 0),
+    (105_000, 68_000),
+    (52_500, 34_000),
+    (32_384, 55_146),
+    (52_500, 10_000),
+    (0, 30_340),
+    (104_999, 1),
+    (90_000, 20_000),
+    (11_001, 34_001),
+  ]
+  places.map(((x, y)) => Spore { x, y })
+}
+
+// Returns when each turn starts, and then when the last one ends. A turn has a second for the spore
+// to land, and the whole seconds that the ring takes to get more than 15 meters past the grass.
+pub fn starts(spores: [Spore]) -> List<F64> {
+  var times: List<F64> = [0]
+  for spore in spores {
+    along = F64(max(spore.x, 105_000 - spore.x) + 5000)
+    across = F64(max(spore.y, 68_000 - spore.y) + 5000)
+    reach = (along * along + across * across).sqrt() + 15_000
+    times.push(times[times.size - 1] + 1 + (reach / 6000).floor() + 1)
+  }
+
+  times
+}

@@ -6,6 +6,7 @@ import ./pitch
 import ./proofs/strokes { is_piece, is_true_step }
 import ./ring { Ring }
 import ./runs
+import ./schedule { Turn }
 import ./svg
 import ./teams { Mushroom, Team }
 
@@ -14,24 +15,28 @@ import ./teams { Mushroom, Team }
 // step. That leaves room for rounding within the promised millimeter.
 const tolerance: F64 = 0.4
 
-pub fn draw(ring: Ring, mushrooms: [Mushroom]) -> Text {
-  proved require identical(mushrooms.map(mushroom => mushroom.run), runs.find(ring))
-
+pub fn draw(turns: [Turn]) -> Text {
   """
     <defs>
     {Team.all.map(team => figure(team)).join("\n")}
     </defs>
-    {mushrooms.map(mushroom => runner(ring, mushroom)).join("\n")}
+    {turns.map(turn => runners(turn)).join("\n")}
     """
 }
 
-fn runner(ring: Ring, mushroom: Mushroom) -> Text {
+fn runners(turn: Turn) -> Text {
+  proved require identical(turn.mushrooms.map(mushroom => mushroom.run), runs.find(turn.ring))
+
+  turn.mushrooms.map(mushroom => runner(turn, mushroom)).join("\n")
+}
+
+fn runner(turn: Turn, mushroom: Mushroom) -> Text {
   proved require runs.is_on_chalk(mushroom.run)
 
-  stops = route(ring, mushroom.run)
+  stops = route(turn.ring, mushroom.run)
   keys = stops.map(stop => key(stop.radius, svg.pair(stop.place)))
-  show = animation.shown_between(ring, stops[0].radius, stops[stops.size - 1].radius)
-  move = animation.transform(ring, "translate", keys)
+  show = animation.shown_between(turn, stops[0].radius, stops[stops.size - 1].radius)
+  move = animation.transform(turn, "translate", keys)
   "<use class=\"mushroom\" href=\"#{mushroom.team.name}\" visibility=\"hidden\">{show}{move}</use>"
 }
 

@@ -2,22 +2,27 @@
 import ./model { Place, apart }
 import ./player { Track, of_class, track }
 import ./scene { Scene }
+import ./schedule { Spores }
 import ./spore { Spore }
 import ./window
 
 data Runner { visibility: Track, motion: Track }
-data Replay { spore: Spore, radius: Track, runners: List<Runner> }
 
-fn replay(spore: Spore) -> Replay {
-  picture = window.draw(spore, 1)
-  Replay {
-    spore,
-    radius: track(of_class(picture, "ring")[0], "r"),
-    runners: of_class(picture, "mushroom").map(line => Runner {
-      visibility: track(line, "visibility"),
-      motion: track(line, "transform"),
-    }),
-  }
+// One turn, which lasts from one share of the loop until another.
+data Replay { spore: Spore, from: F64, until: F64, radius: Track, runners: List<Runner> }
+
+fn replays(spores: Spores) -> List<Replay> {
+  (picture, starts) = (window.draw(spores, 1), model.starts(spores))
+  rings = of_class(picture, "ring").map(line => track(line, "r"))
+  everyone = of_class(picture, "mushroom")
+    .map(line => Runner { visibility: track(line, "visibility"), motion: track(line, "transform") })
+
+  List.filled_by(spores.size, i => {
+    (from, until) = (starts[i] / rings[i].seconds, starts[i + 1] / rings[i].seconds)
+    runners =
+      everyone.filter(one => one.visibility.times[1] < until and one.visibility.times[2] > from)
+    Replay { spore: spores[i], from, until, radius: rings[i], runners }
+  })
 }
 
 fn Runner.place(self, progress: F64) -> Place {
@@ -50,16 +55,18 @@ fn Replay.expect_on_ring_and_chalk(self) {
   }
 }
 
-// Looks at 200 moments through the loop, and just before and after each mushroom comes or goes.
+// Looks at 200 moments through the turn, and just before and after each mushroom comes or goes.
 fn Replay.expect_every_crossing_taken(self) {
-  var moments = List.filled_by(200, i => (F64(i) + 0.382) / 200)
+  var moments = List.filled_by(200, i => @from + (@until - @from) * (F64(i) + 0.382) / 200)
+  (nudge, blur) = (1.382e-6 * (@until - @from), 1e-8 * (@until - @from))
   for runner in @runners {
-    for time in runner.visibility.times[1..3] { moments += [time - 1.382e-6, time + 1.382e-6] }
+    for time in runner.visibility.times[1..3] { moments += [time - nudge, time + nudge] }
   }
 
   for progress in moments {
-    // Times are written to eight places, so within that of an event the file can't be judged.
-    if @runners.any(one => one.visibility.times.any(time => time.is_near(progress, 1e-8))) {
+    // Times are written to about 1e-8 of a turn, so within that of an event the file can't be
+    // judged.
+    if @runners.any(one => one.visibility.times.any(time => time.is_near(progress, blur))) {
       continue
     }
 
@@ -78,7 +85,7 @@ fn Replay.expect_every_crossing_taken(self) {
 
 test "every mushroom is on the ring and the chalk, and every crossing has one" (spore: Spore) {
   set_time_limit(120s)
-  game = replay(spore)
+  game = replays([spore])[0]
   game.expect_on_ring_and_chalk()
   game.expect_every_crossing_taken()
 }
@@ -97,18 +104,34 @@ test "that holds for spores on the markings, or a millimeter off them" {
     (52_500, 24_850),
     (105_000, 68_000),
   )
-  game = replay(Spore { x, y })
+  game = replays([Spore { x, y }])[0]
   game.expect_on_ring_and_chalk()
   game.expect_every_crossing_taken()
 }
 
+test "that holds in every turn of a match" (spores: Spores) {
+  set_time_limit(120s)
+  for game in replays(spores) {
+    game.expect_on_ring_and_chalk()
+    game.expect_every_crossing_taken()
+  }
+}
+
+test "that holds in the ninth turn as in the first, however long the loop" {
+  set_time_limit(120s)
+  for game in replays(each(model.nine_spores(), List.filled(9, Spore { x: 1, y: 1 }))) {
+    game.expect_on_ring_and_chalk()
+    game.expect_every_crossing_taken()
+  }
+}
+
 test "each mushroom is drawn in its team's color" {
   spore = Spore.from_seed(1)
-  drawn = of_class(window.draw(spore, 1), "mushroom").map(line => player.attribute(line, "href"))
+  drawn = of_class(window.draw([spore], 1), "mushroom").map(line => player.attribute(line, "href"))
   expect drawn == teams.line_up(Ring(spore)).map(mushroom => "#{mushroom.team.name}")
 
   // Each figure is the color that it's named for.
-  picture = Scene(window.draw(spore, 1))
+  picture = Scene(window.draw([spore], 1))
   for team in Team.all {
     [glow, _stem, cap, ..] = picture.named(team.name) else panic("no {team.name} figure")
     expect picture.team_of(glow, "fill") == team and picture.team_of(cap, "fill") == team
@@ -119,7 +142,7 @@ test "as painted, a toadstool stands upright with its foot on each crossing" (sp
   set_time_limit(120s)
 
   // A figure has two paths, its stem and then its cap.
-  paths = Scene(window.draw(spore, 1)).named("mushroom").filter(shape => shape.tag() == "path")
+  paths = Scene(window.draw([spore], 1)).named("mushroom").filter(shape => shape.tag() == "path")
   for moment in 0..20 {
     seconds = 1.0382 + 0.7 * F64(moment)
     var crossings = model.crossings(spore, (seconds - 1) * 6000)

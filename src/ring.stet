@@ -1,4 +1,4 @@
-// The ring, which is also the window's clock: every event is timed by the ring's radius.
+// The ring, which is also its turn's clock: every event is timed by the ring's radius.
 import ./geometry { Point, distance }
 import ./pitch
 import ./spore { Spore }
@@ -17,7 +17,7 @@ pub type Ring { pub readonly spore: Spore, pub readonly seconds: Int }
 pub fn Ring.new(spore: Spore) -> Ring {
   claim result.spore == spore
 
-  // By the end of the loop, the ring and its afterglow have passed all of the grass.
+  // By the end of the turn, the ring and its afterglow have passed all of the grass.
   claim every x in -pitch.apron..=pitch.length + pitch.apron {
     every y in -pitch.apron..=pitch.width + pitch.apron {
       is_behind_afterglow(result, x - spore.x, y - spore.y)
@@ -40,7 +40,7 @@ pub fn Ring.last_radius(self) -> F64 { F64(first_radius + @seconds * speed) }
 // Returns the radius at which the ring passes through a point.
 pub fn Ring.radius_at(self, place: Point) -> F64 { distance(place, @spore.place()) }
 
-// Returns how much of the loop has gone when the ring has this radius, from 0 to 1.
+// Returns how much of the turn has gone when the ring has this radius, from 0 to 1.
 pub fn Ring.progress(self, radius: F64) -> F64 {
   (radius - F64(first_radius)) / F64(@seconds * speed)
 }

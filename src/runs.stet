@@ -1,4 +1,4 @@
-// Finds where the ring crosses the chalk, for the whole loop at once.
+// Finds where the ring crosses the chalk, for the whole turn at once.
 //
 // A run is a piece of chalk that leads steadily away from the spore. The ring crosses it at exactly
 // one point from when it reaches its start until it reaches its end, so a run is the path of one

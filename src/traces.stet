@@ -3,21 +3,28 @@
 import ./animation { key, transform, tween }
 import ./geometry { Point, bearing }
 import ./palette
-import ./ring { Ring, afterglow }
+import ./ring { afterglow }
+import ./schedule { Turn }
 import ./svg
-import ./teams { Mushroom, Team }
+import ./teams { Team }
 
 // How far the ring grows while a flash or a puff lasts.
 const spark_life: F64 = 4200
 
-pub fn draw(ring: Ring, mushrooms: [Mushroom]) -> Text {
-  starts = mushrooms.map(mushroom => mushroom.run.from)
-  ends = mushrooms.map(mushroom => mushroom.run.to)
+pub fn draw(turns: [Turn]) -> Text {
   """
-    {Team.all.map(team => trails(ring, team, mushrooms)).join("\n")}
+    {turns.flat_map(turn => Team.all.map(team => trails(turn, team))).join("\n")}
     <defs>{flash()}{puff()}</defs>
-    {only_in(starts, ends).map(place => spark(ring, "flash", place)).join("\n")}
-    {only_in(ends, starts).map(place => spark(ring, "puff", place)).join("\n")}
+    {turns.map(turn => sparks(turn)).join("\n")}
+    """
+}
+
+fn sparks(turn: Turn) -> Text {
+  starts = turn.mushrooms.map(mushroom => mushroom.run.from)
+  ends = turn.mushrooms.map(mushroom => mushroom.run.to)
+  """
+    {only_in(starts, ends).map(place => spark(turn, "flash", place)).join("\n")}
+    {only_in(ends, starts).map(place => spark(turn, "puff", place)).join("\n")}
     """
 }
 
@@ -33,26 +40,27 @@ fn only_in(places: [Point], others: [Point]) -> List<Point> {
 
 // All of a team's runs are painted all the time, with a gradient that's clear except in a band just
 // inside the ring. So each trail ends exactly at its mushroom, without keyframes of its own.
-fn trails(ring: Ring, team: Team, mushrooms: [Mushroom]) -> Text {
-  runs = mushrooms.filter(mushroom => mushroom.team == team).map(mushroom => mushroom.run)
+fn trails(turn: Turn, team: Team) -> Text {
+  (ring, id) = (turn.ring, turn.id("{team.name}-wake"))
+  runs = turn.mushrooms.filter(mushroom => mushroom.team == team).map(mushroom => mushroom.run)
   (last, band) = (ring.last_radius(), F64(afterglow))
-  outer = tween(ring, "r", [key(0, "0"), key(last, svg.number(last))])
-  inner = tween(ring, "fr", [key(band, "0"), key(last, svg.number(last - band))])
+  outer = tween(turn, "r", [key(0, "0"), key(last, svg.number(last))])
+  inner = tween(turn, "fr", [key(band, "0"), key(last, svg.number(last - band))])
   color = "stop-color=\"{palette.tones(team).body}\""
   """
-    <radialGradient id="{team.name}-wake" class="wake" gradientUnits="userSpaceOnUse" cx="{ring.spore.x}" cy="{ring.spore.y}" r="0">{outer}{inner}
+    <radialGradient id="{id}" class="wake" gradientUnits="userSpaceOnUse" cx="{ring.spore.x}" cy="{ring.spore.y}" r="0">{outer}{inner}
     <stop {color} stop-opacity="0"/><stop offset="0.65" {color}/><stop offset="1" {color}/><stop offset="1" {color} stop-opacity="0"/>
     </radialGradient>
-    <path d="{svg.path_of(runs)}" fill="none" stroke="url(#{team.name}-wake)" stroke-width="600" stroke-linecap="round"/>
+    <path d="{svg.path_of(runs)}" fill="none" stroke="url(#{id})" stroke-width="600" stroke-linecap="round"/>
     """
 }
 
-fn spark(ring: Ring, kind: Str, place: Point) -> Text {
-  start = ring.radius_at(place)
+fn spark(turn: Turn, kind: Str, place: Point) -> Text {
+  start = turn.ring.radius_at(place)
   (soon, end) = (start + spark_life / 4, start + spark_life)
   fade =
-    tween(ring, "opacity", [key(start, "0"), key(start + 1, "1"), key(soon, "1"), key(end, "0")])
-  spread = transform(ring, "scale", [key(start, "0.3"), key(soon, "0.8"), key(end, "1.2")])
+    tween(turn, "opacity", [key(start, "0"), key(start + 1, "1"), key(soon, "1"), key(end, "0")])
+  spread = transform(turn, "scale", [key(start, "0.3"), key(soon, "0.8"), key(end, "1.2")])
   "<g class=\"{kind}\" transform=\"translate({svg.pair(place)})\"><use href=\"#{kind}\" opacity=\"0\">{fade}{spread}</use></g>"
 }
 

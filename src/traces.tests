@@ -5,7 +5,7 @@ import ./spore { Spore }
 import ./window
 
 fn places_of(kind: Str, spore: Spore) -> List<Text> {
-  of_class(window.draw(spore, 1), kind).map(line => attribute(line, "transform"))
+  of_class(window.draw([spore], 1), kind).map(line => attribute(line, "transform"))
 }
 
 test "a flash marks a first touch, a puff marks a meeting, and a junction has neither" {
@@ -17,7 +17,7 @@ test "a flash marks a first touch, a puff marks a meeting, and a junction has ne
 }
 
 test "trails keep up with the ring, and have left the pitch when the loop ends" (spore: Spore) {
-  picture = window.draw(spore, 1)
+  picture = window.draw([spore], 1)
   wakes = of_class(picture, "wake")
   expect wakes.size == 2
   for wake in wakes {
@@ -28,7 +28,7 @@ test "trails keep up with the ring, and have left the pitch when the loop ends" 
 }
 
 test "as painted, the trail under each mushroom is its own color" (spore: Spore) {
-  picture = Scene(window.draw(spore, 1))
+  picture = Scene(window.draw([spore], 1))
   trails = picture.shapes.filter(shape => (shape.get("stroke", 0) else "").ends_with("-wake)"))
   traced = trails.map(trail => (picture.team_of(trail, "stroke"), trail.trace(400, 0)))
   for seconds in [4.382, 8.382, 11.382] {
@@ -41,7 +41,7 @@ test "as painted, the trail under each mushroom is its own color" (spore: Spore)
 }
 
 test "as painted, a flash or a puff starts when the ring gets to it" (spore: Spore) {
-  picture = Scene(window.draw(spore, 1))
+  picture = Scene(window.draw([spore], 1))
   for shape in picture.named("flash") + picture.named("puff") {
     place = shape.place(0, 0, 0)
     reached = 1 + apart(place, Place { x: F64(spore.x), y: F64(spore.y) }) / 6000
@@ -54,7 +54,7 @@ test "as painted, a flash or a puff starts when the ring gets to it" (spore: Spo
 test "as painted, a trail is strongest at the ring, and clear ahead of it and far behind" (
   spore: Spore,
 ) {
-  picture = Scene(window.draw(spore, 1))
+  picture = Scene(window.draw([spore], 1))
   for team in Team.all {
     wake = picture.by_id["{team.name}-wake"]
     expect wake.get("gradientUnits", 0) == "userSpaceOnUse"
@@ -70,7 +70,7 @@ test "as painted, a trail is strongest at the ring, and clear ahead of it and fa
 }
 
 test "as painted, a flash is a star and a puff is specks" {
-  picture = Scene(window.draw(Spore.from_seed(1), 1))
+  picture = Scene(window.draw([Spore.from_seed(1)], 1))
   (kind, tag) = each(("flash", "path"), ("puff", "circle"))
   shapes = picture.named(kind)
   expect not shapes.is_empty() and shapes.all(shape => shape.tag() == tag)

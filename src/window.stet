@@ -6,34 +6,38 @@ import ./grass
 import ./mushrooms
 import ./palette { lead }
 import ./pitch
-import ./ring { Ring }
-import ./spore { Spore }
+import ./ring
+import ./schedule { Schedule, Spores, Turn }
 import ./svg
-import ./teams
 import ./traces
 
-// The seed cuts and colors the glass. With no clock or chance to consult, the same spore and seed
+// The seed cuts and colors the glass. With no clock or chance to consult, the same spores and seed
 // always give the same window.
-pub fn draw(spore: Spore, seed: Int) -> Text uses nothing {
-  fairy_ring = Ring(spore)
-  players = teams.line_up(fairy_ring)
+pub fn draw(spores: Spores, seed: Int) -> Text uses nothing {
+  plan = Schedule(spores)
+  turns = plan.turns
   (width, height) = (F64(pitch.length) + 2 * margin, F64(pitch.width) + 2 * margin)
   """
     <svg xmlns="http://www.w3.org/2000/svg" viewBox="{-margin} {-margin} {width} {height}" stroke-linejoin="round">
     <title>Mushrooms on the Touchline</title>
-    <desc>A fairy ring spreads over a stained glass football pitch, from a spore at {spore}.</desc>
+    <desc>A fairy ring spreads over a stained glass football pitch, from {origins(spores)}.</desc>
     <rect x="{-margin}" y="{-margin}" width="{width}" height="{height}" fill="{lead}"/>
-    {grass.draw(fairy_ring, seed)}
-    {goals.draw(fairy_ring, players)}
+    {grass.draw(plan, seed)}
+    {goals.draw(turns)}
     {chalk()}
-    {traces.draw(fairy_ring, players)}
-    {widening_ring(fairy_ring)}
+    {traces.draw(turns)}
+    {widening_rings(turns)}
     {border.draw()}
-    {landing_spore(fairy_ring)}
-    {mushrooms.draw(fairy_ring, players)}
+    {turns.map(turn => landing_spore(turn)).join("\n")}
+    {mushrooms.draw(turns)}
     </svg>
 
     """
+}
+
+fn origins(spores: Spores) -> Text {
+  places = spores.map(spore => "{spore}").join(" and then ")
+  if spores.size == 1 { "a spore at {places}" } else { "spores at {places}" }
 }
 
 // The chalk is a strip of white glass with lead on both sides.
@@ -45,38 +49,49 @@ fn chalk() -> Text {
     """
 }
 
-// The ring is a bright thread with a dark edge, in a soft halo, and shows only on the grass.
-fn widening_ring(fairy_ring: Ring) -> Text {
-  (spore, last) = (fairy_ring.spore, fairy_ring.last_radius())
-  widen = tween(fairy_ring, "r", [key(0, "0"), key(last, svg.number(last))])
+// A ring shows only on the grass. It has no size before its turn, and rests beyond the grass after.
+fn widening_rings(turns: [Turn]) -> Text {
   (width, height) = (pitch.length + 2 * pitch.apron, pitch.width + 2 * pitch.apron)
   """
     <defs>
     <clipPath id="grass"><rect x="{-pitch.apron}" y="{-pitch.apron}" width="{width}" height="{height}"/></clipPath>
-    <circle id="ring" class="ring" cx="{spore.x}" cy="{spore.y}" r="0" fill="none">{widen}</circle>
+    {turns.map(turn => widening_circle(turn)).join("\n")}
     </defs>
     <g clip-path="url(#grass)">
-    <use href="#ring" stroke="#f4ffb0" stroke-opacity="0.14" stroke-width="2600"/>
-    <use href="#ring" stroke="#f4ffb0" stroke-opacity="0.3" stroke-width="1200"/>
-    <use href="#ring" stroke="{lead}" stroke-opacity="0.45" stroke-width="620"/>
-    <use href="#ring" stroke="#fffde6" stroke-width="380"/>
+    {turns.map(turn => thread(turn.id("ring"))).join("\n")}
     </g>
+    """
+}
+
+fn widening_circle(turn: Turn) -> Text {
+  (spore, last, id) = (turn.ring.spore, turn.ring.last_radius(), turn.id("ring"))
+  widen = tween(turn, "r", [key(0, "0"), key(last, svg.number(last))])
+  "<circle id=\"{id}\" class=\"ring\" cx=\"{spore.x}\" cy=\"{spore.y}\" r=\"0\" fill=\"none\">{widen}</circle>"
+}
+
+// Paints a circle as a bright thread with a dark edge, in a soft halo.
+fn thread(id: Str) -> Text {
+  """
+    <use href="#{id}" stroke="#f4ffb0" stroke-opacity="0.14" stroke-width="2600"/>
+    <use href="#{id}" stroke="#f4ffb0" stroke-opacity="0.3" stroke-width="1200"/>
+    <use href="#{id}" stroke="{lead}" stroke-opacity="0.45" stroke-width="620"/>
+    <use href="#{id}" stroke="#fffde6" stroke-width="380"/>
     """
 }
 
 // The spore appears almost at once, while it's large. It shrinks as it falls away from the viewer,
 // and fades once its ring has gone.
-fn landing_spore(fairy_ring: Ring) -> Text {
-  (first, last) = (F64(ring.first_radius), fairy_ring.last_radius())
-  fall = transform(fairy_ring, "scale", [key(first, "5"), key(first / 4, "3"), key(0, "1")])
-  fade = tween(fairy_ring, "opacity", [
+fn landing_spore(turn: Turn) -> Text {
+  (first, last) = (F64(ring.first_radius), turn.ring.last_radius())
+  fall = transform(turn, "scale", [key(first, "5"), key(first / 4, "3"), key(0, "1")])
+  fade = tween(turn, "opacity", [
     key(first, "0"),
     key(first * 0.9, "1"),
     key(last - F64(ring.afterglow), "1"),
     key(last, "0"),
   ])
   """
-    <g transform="translate({svg.pair(fairy_ring.spore.place())})"><g opacity="0">{fade}{fall}
+    <g transform="translate({svg.pair(turn.ring.spore.place())})"><g opacity="0">{fade}{fall}
     <circle r="1300" fill="#f4ffb0" fill-opacity="0.25"/>
     <circle r="560" fill="#fffde6" stroke="{lead}" stroke-width="160"/>
     </g></g>

@@ -1,13 +1,19 @@
 import ./geometry { distance, point }
 import ./model { Place, apart }
 import ./player { attribute, of_class, track, tracks }
+import ./ring { Ring }
 import ./scene { Bounds, Scene }
+import ./spore { Spore }
 
 test "a browser accepts every animation, and they all loop together for ever" (spore: Spore) {
-  for found in tracks(draw(spore, 1)) {
+  expect_to_loop_together(draw([spore], 1), F64(Ring(spore).seconds))
+}
+
+fn expect_to_loop_together(picture: Str, seconds: F64) {
+  for found in tracks(picture) {
     // The mushrooms' gait has a short loop of its own, which has to close.
     is_gait = found.seconds == 0.5 and found.values.first() == found.values.last()
-    expect is_gait or found.seconds == F64(Ring(spore).seconds)
+    expect is_gait or found.seconds == seconds
     expect found.loops == F64.infinity()
     expect found.times.size == found.values.size
     expect found.times.first() == 0.0 and found.times.last() == 1.0
@@ -16,7 +22,7 @@ test "a browser accepts every animation, and they all loop together for ever" (s
 }
 
 test "the ring widens steadily from the spore until it's past every corner" (spore: Spore) {
-  [circle] = of_class(draw(spore, 1), "ring") else panic("there's one ring")
+  [circle] = of_class(draw([spore], 1), "ring") else panic("there's one ring")
   expect attribute(circle, "cx") == "{spore.x}" and attribute(circle, "cy") == "{spore.y}"
 
   radius = track(circle, "r")
@@ -38,7 +44,7 @@ test "the ring widens steadily from the spore until it's past every corner" (spo
 test "as painted, the ring is a circle around the spore, and shows on all of the grass" (
   spore: Spore,
 ) {
-  picture = Scene(draw(spore, 1))
+  picture = Scene(draw([spore], 1))
   center = Place { x: F64(spore.x), y: F64(spore.y) }
   threads = picture.named("ring")
   for seconds in [1.5, 8.0, 15.9] {
@@ -62,7 +68,8 @@ test "as painted, the ring is a circle around the spore, and shows on all of the
 }
 
 test "the chalk that's painted is all of the pitch's markings, and nothing else" {
-  [_, white] = Scene(draw(Spore.from_seed(1), 1)).named("chalk") else panic("it's lead, then white")
+  [_, white] =
+    Scene(draw([Spore.from_seed(1)], 1)).named("chalk") else panic("it's lead, then white")
   expect white.strength("stroke", 0) == 1 and white.strength("fill", 0) == 0
   expect white.get("stroke", 0) == "#f1edda" and white.number("stroke-width", 0) > 200
 
@@ -75,7 +82,7 @@ test "the chalk that's painted is all of the pitch's markings, and nothing else"
 }
 
 test "the whole pitch is in view, and the glass is behind the chalk, the ring and the mushrooms" {
-  picture = draw(Spore.from_seed(1), 1)
+  picture = draw([Spore.from_seed(1)], 1)
   expect attribute(picture, "viewBox") == "-10000 -10000 125000 88000"
 
   layers = ["pane", "left-goal", "right-goal", "chalk", "ring", "mushroom"]
@@ -89,7 +96,7 @@ test "the whole pitch is in view, and the glass is behind the chalk, the ring an
 test "as painted, the spore lands at the ring's center, on panes that lie where they were cut" (
   spore: Spore,
 ) {
-  picture = Scene(draw(spore, 1))
+  picture = Scene(draw([spore], 1))
   center = Place { x: F64(spore.x), y: F64(spore.y) }
   [landed] = picture.shapes.filter(shape => shape.get("r", 0) == "560") else panic("one spore")
   expect landed.center(1.001) == center and landed.strength("fill", 1.001) == 1
@@ -98,8 +105,8 @@ test "as painted, the spore lands at the ring's center, on panes that lie where 
 }
 
 test "as painted, the falling spore is solid, pale and larger than it lands" (spore: Spore) {
-  [falling] =
-    Scene(draw(spore, 1)).shapes.filter(shape => shape.get("r", 0) == "560") else panic("one spore")
+  [falling] = Scene(draw([spore], 1)).shapes.filter(shape => shape.get("r", 0) == "560")
+    else panic("one spore")
   expect falling.get("fill", 0) == "#fffde6"
   for seconds in [0.11, 0.3, 0.5, 0.8] {
     expect falling.strength("fill", seconds) == 1 and falling.strength("stroke", seconds) == 1
@@ -108,7 +115,10 @@ test "as painted, the falling spore is solid, pale and larger than it lands" (sp
 }
 
 test "the loop's last frame is its first" (spore: Spore, seed: Int) {
-  picture = draw(spore, seed)
+  expect_to_end_as_it_began(draw([spore], seed))
+}
+
+fn expect_to_end_as_it_began(picture: Str) {
   for found in tracks(picture) {
     if found.name is "fill" | "opacity" | "visibility" {
       expect found.values.first() == found.values.last()
@@ -127,7 +137,10 @@ test "the loop's last frame is its first" (spore: Spore, seed: Int) {
 }
 
 test "everything that the picture refers to is in it, once" (spore: Spore) {
-  picture = draw(spore, 1)
+  expect_links_to_lead_somewhere(draw([spore], 1))
+}
+
+fn expect_links_to_lead_somewhere(picture: Str) {
   var ids = Set<Text>()
   for (opening, closing) in [("href=\"#", "\""), ("url(#", ")")] {
     for rest in picture.split_text(opening).list()[1..] { ids.add(rest.cut_text(closing).0) }
@@ -135,4 +148,18 @@ test "everything that the picture refers to is in it, once" (spore: Spore) {
 
   expect ids.has("ruby") and ids.has("gleam")
   for id in ids { expect picture.count(" id=\"{id}\"") == 1 }
+}
+
+test "a match is one sound loop too" (spores: Spores, seed: Int) {
+  set_time_limit(120s)
+  picture = draw(spores, seed)
+  expect_to_loop_together(picture, model.starts(spores)[spores.size])
+  expect_to_end_as_it_began(picture)
+  expect_links_to_lead_somewhere(picture)
+}
+
+test "the description lists every spore" {
+  (first, second) = (Spore { x: 20_000, y: 10_500 }, Spore { x: 1, y: 34_000 })
+  expect draw([first], 1).contains("pitch, from a spore at 20,10.5.</desc>")
+  expect draw([first, second], 1).contains("from spores at 20,10.5 and then 0.001,34.</desc>")
 }

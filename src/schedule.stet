@@ -1,0 +1,46 @@
+// Plays the spores in turn, in one loop. Times are in seconds from the loop's start.
+import ./ring { Ring, first_radius, speed }
+import ./runs
+import ./spore { Spore }
+import ./teams { Mushroom }
+
+pub const max_spores = 9
+
+pub type Spores = List<Spore> where 1 <= it.size <= max_spores
+
+// One spore's game, and its place in the loop.
+pub type Turn {
+  pub readonly number: Int,  // from 1
+  pub readonly start: Int,
+  pub readonly loop_seconds: Int,
+  pub readonly ring: Ring,
+  pub readonly mushrooms: List<Mushroom>,
+}
+  // Each run has one mushroom, and there are no others.
+  claim identical(@mushrooms.map(mushroom => mushroom.run), runs.find(@ring))
+
+pub type Schedule { pub readonly turns: List<Turn>, pub readonly seconds: Int }
+
+pub fn Schedule.new(spores: Spores) -> Schedule {
+  rings = spores.map(spore => Ring(spore))
+  seconds = rings.sum(ring => ring.seconds)
+  turns = List.filled_by(rings.size, i => Turn {
+    number: i + 1,
+    start: rings[..i].sum(ring => ring.seconds),
+    loop_seconds: seconds,
+    ring: rings[i],
+    mushrooms: teams.line_up(rings[i]),
+  })
+
+  Schedule { turns, seconds }
+}
+
+// Returns when this turn's ring has a radius.
+pub fn Turn.time_at(self, radius: F64) -> F64 {
+  F64(@start) + (radius - F64(first_radius)) / F64(speed)
+}
+
+// Returns an SVG id for something that each turn has one of.
+pub fn Turn.id(self, name: Str) -> Text {
+  if @number == 1 { name } else { "turn{@number}-{name}" }
+}

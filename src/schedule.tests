@@ -1,0 +1,142 @@
+// Plays matches, and compares each turn with its spore's window alone, which other files test.
+import ./model { Place, apart }
+import ./player { Track, attribute, of_class, track }
+import ./scene { Scene, Shape }
+import ./window
+
+test "each turn lasts as long as its spore's loop alone, and the next starts as it ends" {
+  plan = Schedule([Spore { x: 20_000, y: 10_000 }, Spore { x: 11_000, y: 34_000 }])
+  expect plan.turns.map(turn => (turn.number, turn.start)) == [(1, 0), (2, 22)]
+  expect plan.seconds == 44
+}
+
+// Returns each stroke of a ring that touches the grass.
+fn rings_on_grass(picture: Scene, seconds: F64) -> List<Shape> {
+  picture.named("ring").filter(thread => {
+    (center, radius) = (thread.center(seconds), thread.number("r", seconds))
+    farthest =
+      (max(center.x, 105_000 - center.x) + 5000).hypot(max(center.y, 68_000 - center.y) + 5000)
+    radius > 0 and radius - thread.number("stroke-width", seconds) / 2 < farthest
+  })
+}
+
+fn is_spore(shape: Shape) -> Bool { shape.get("r", 0) == "560" }
+
+// Returns all that comes and goes in a turn and is on show, but for the trails and the panes.
+fn on_show(picture: Scene, seconds: F64) -> List<Shape> {
+  kinds = ["mushroom", "flash", "puff", "left-goal", "right-goal"]
+  rings_on_grass(picture, seconds) + picture.shapes.filter(shape => {
+    (is_spore(shape) or kinds.any(kind => shape.is_named(kind)))
+      and shape.strength("fill", seconds) > 0
+  })
+}
+
+fn expect_turn_to_look_as_alone(picture: Scene, spore: Spore, start: F64, moments: [F64]) {
+  alone = Scene(window.draw([spore], 1))
+  for moment in moments {
+    later = start + moment
+    (shapes, expected) = (on_show(picture, later), on_show(alone, moment))
+    expect shapes.size == expected.size
+    for i, shape in shapes {
+      same = expected[i]
+      expect shape.get("d", 0) == same.get("d", 0) and shape.get("fill", 0) == same.get("fill", 0)
+      expect shape.get("stroke", 0) == same.get("stroke", 0)
+      expect shape.strength("fill", later).is_near(same.strength("fill", moment), 0.01)
+      expect shape.number("r", later).is_near(same.number("r", moment), 0.01)
+      expect apart(shape.center(later), same.center(moment)) < 1
+      expect apart(shape.place(1000, 0, later), same.place(1000, 0, moment)) < 1
+    }
+  }
+}
+
+test "as painted, a turn looks as its spore's window does alone, and shows nothing of another" (
+  first: Spore,
+  second: Spore,
+) {
+  set_time_limit(120s)
+  spores: Spores = [first, second]
+  (picture, starts) = (Scene(window.draw(spores, 1)), model.starts(spores))
+  for i, spore in spores {
+    moments = [0.0382, 6.382, starts[i + 1] - starts[i] - 0.382]
+    expect_turn_to_look_as_alone(picture, spore, starts[i], moments)
+  }
+}
+
+test "that holds all through a match of nine" {
+  set_time_limit(120s)
+  spores = model.nine_spores()
+  (picture, starts) = (Scene(window.draw(spores, 1)), model.starts(spores))
+  for i, spore in spores {
+    length = starts[i + 1] - starts[i]
+    moments = [0.001, 0.03, 0.11, 0.23, 0.41, 0.62, 0.83, 0.97, 0.999].map(share => share * length)
+    expect_turn_to_look_as_alone(picture, spore, starts[i], moments)
+  }
+}
+
+test "no ring but its own is on the grass in a turn, and none as the next spore wakes" {
+  spores = model.nine_spores()
+  (picture, starts) = (Scene(window.draw(spores, 1)), model.starts(spores))
+  for i, spore in spores {
+    expect rings_on_grass(picture, starts[i]).is_empty()
+    expect rings_on_grass(picture, starts[i + 1] - 0.001).is_empty()
+    for hundredth in 1..100 {
+      seconds = starts[i] + (starts[i + 1] - starts[i]) * F64(hundredth) / 100
+      for thread in rings_on_grass(picture, seconds) {
+        expect thread.center(seconds) == Place { x: F64(spore.x), y: F64(spore.y) }
+      }
+    }
+  }
+}
+
+// Returns a track's keyframes, in seconds, without those that it rests at before and after.
+fn keyframes(found: Track, start: F64 = 0) -> List<(F64, Text)> {
+  List.filled_by(found.times.size - 2, i => {
+    (start + found.times[i + 1] * found.seconds, found.values[i + 1])
+  })
+}
+
+fn expect_same(found: [(F64, Text)], expected: [(F64, Text)]) {
+  expect found.map(frame => frame.1) == expected.map(frame => frame.1)
+  for i, frame in found { expect frame.0.is_near(expected[i].0, 1e-6) }
+}
+
+test "the glass is cut once, and each ring lights it as it would alone" {
+  (spores, seed) = (model.nine_spores(), each(1, 54))
+  (panes, starts) = (of_class(window.draw(spores, seed), "pane"), model.starts(spores))
+  windows = spores.map(spore => of_class(window.draw([spore], seed), "pane"))
+  expect windows.all(alone => alone.size == panes.size)
+  for i, pane in panes {
+    var expected = List<(F64, Text)>()
+    for turn, alone in windows {
+      expect attribute(pane, "d") == attribute(alone[i], "d")
+      expected += keyframes(track(alone[i], "fill"), starts[turn])
+    }
+
+    expect_same(keyframes(track(pane, "fill")), expected)
+  }
+}
+
+// Returns each trail's outline and the gradient that colors it.
+fn trails(picture: Scene) -> List<(Text?, Frozen<scene.Element>)> {
+  picture.shapes.filter_map(shape => {
+    paint = try shape.get("stroke", 0)
+    if not paint.ends_with("-wake)") { return none }
+    (shape.get("d", 0), picture.by_id[paint.trim_prefix("url(#").trim_suffix(")")])
+  })
+}
+
+test "each turn's trails follow its own ring" {
+  spores = model.nine_spores()
+  (found, starts) = (trails(Scene(window.draw(spores, 1))), model.starts(spores))
+  expect found.size == 18
+  for turn, spore in spores {
+    for team, (outline, wake) in trails(Scene(window.draw([spore], 1))) {
+      (painted, gradient) = found[2 * turn + team]
+      expect painted == outline and gradient.children == wake.children
+      expect ["cx", "cy"].all(name => gradient.get(name, 0) == wake.get(name, 0))
+      for i, growth in wake.tracks {
+        expect_same(keyframes(gradient.tracks[i]), keyframes(growth, starts[turn]))
+      }
+    }
+  }
+}
