@@ -31,7 +31,7 @@ const highlights: List<(F64, F64)> = [
 ]
 
 pub fn draw(schedule: Schedule, seed: Int) -> Text {
-  // The spore comes from the seed's stream 0.
+  // The spores come from the seed's streams 0 and below.
   var rng = random.stream(seed, 1), drawn = List<Text>()
   panes = leading.cut(edit rng)
   layers = leading.layers(panes)

@@ -1,22 +1,33 @@
 import cli
 import io
+import ./schedule { Spores, max_spores }
 import ./spore { Spore }
 import ./window
 
 // Writes a looping SVG of a stained glass pitch, where a fairy ring's mushrooms play a match.
 data Options {
-  seed: Int = 1,   // chooses where the spore lands, and how the glass is cut
-  spore: Spore?,   // place the spore yourself, in meters from the top left corner
+  seed: Int = 1,   // chooses where the spores land, and how the glass is cut
+  turns: Turns?,   // play this many spores in turn, from 1 to 9 (by default, those placed, or 1)
+  placed: Placed,  // place the next spore yourself, in meters from the top left corner
   out: cli.File?,  // save the window here instead of printing it
-}
+} where placed.size <= (turns else max_spores), "--spore is given more times than --match allows"
+
+type Turns = Int where 1 <= it <= max_spores, "has to be from 1 to 9"
+type Placed = List<Spore> where it.size <= max_spores, "can't be given more than 9 times"
 
 Options is cli.Cli {
-  seed as "-s --seed N", spore as "--spore X,Y", out as "-o --out FILE"
+  seed as "-s --seed N", turns as "--match N", placed as "--spore X,Y", out as "-o --out FILE"
+}
+
+// A placed spore takes the place of the seed's, so it doesn't change those that come after it.
+fn Options.spores(self) -> Spores {
+  count = @turns else max(@placed.size, 1)
+  List.filled_by(count, i => @placed.get(i) else Spore.from_seed(@seed, i))
 }
 
 fn main() -> u8 {
   options = cli.read<Options>("touchline") catch e { return cli.report(e) }
-  picture = window.draw([options.spore else Spore.from_seed(options.seed)], options.seed)
+  picture = window.draw(options.spores(), options.seed)
   io.save_or_print(options.out?.path(), add => add(picture)) catch e {
     return io.report(1, "touchline: {e}")
   }

@@ -10,8 +10,10 @@ type Across = Int where 0 <= it <= pitch.width
 // marking or clearly not.
 pub data Spore { x: Along, y: Across }
 
-pub fn Spore.from_seed(seed: Int) -> Spore {
-  var rng = random.new(seed)
+// Returns the spore that a seed drops after `earlier` others. Each has a stream of its own,
+// counting down from 0, since stream 1 cuts the glass.
+pub fn Spore.from_seed(seed: Int, earlier: Size = 0) -> Spore {
+  var rng = random.stream(seed, -earlier)
   Spore { x: rng.below(pitch.length + 1), y: rng.below(pitch.width + 1) }
 }
 
