@@ -6,7 +6,34 @@ import ./pitch { End, half_goal_width, net_depth }
 import ./ring { Ring }
 import ./schedule { Turn }
 import ./svg
-import ./teams { Mushroom }
+import ./teams { Mushroom, Team }
+
+// A goal as it's lit: when that is, by the ring's radius and in the loop, and its halves' colors.
+pub data Goal { end: End, radius: F64, time: F64, upper: Team, lower: Team }
+
+pub fn Goal.is_lit_by(self, team: Team) -> Bool { @upper == team or @lower == team }
+
+// Returns the goal that's lit first in a turn, or both, left and then right, if they tie. A tie is
+// exact, since each radius is the square root of a whole number of square millimeters.
+pub fn that_count(turn: Turn) -> List<Goal> {
+  (left, right) = (lit(turn, :left), lit(turn, :right))
+  if left.radius < right.radius { return [left] }
+  if right.radius < left.radius { return [right] }
+  [left, right]
+}
+
+fn lit(turn: Turn, end: End) -> Goal {
+  (ring, mushrooms) = (turn.ring, turn.mushrooms)
+  scorer = first_scorer(ring, end, mushrooms) else panic("the ring sweeps all of the goal line")
+
+  // Rivals that burst out between the posts both score, and each lights the half that it runs to.
+  tied = mushrooms.filter(other => is_in_goal(end, other) and other.run.from == scorer.run.from)
+  upper = tied.first_where(other => other.run.to.y < other.run.from.y) else scorer
+  lower = tied.first_where(other => other.run.to.y > other.run.from.y) else scorer
+
+  radius = ring.radius_at(scorer.run.from)
+  Goal { end, radius, time: turn.time_at(radius), upper: upper.team, lower: lower.team }
+}
 
 // Returns the first mushroom to pass between an end's posts.
 fn first_scorer(ring: Ring, end: End, mushrooms: [Mushroom]) -> Mushroom? {
@@ -50,12 +77,12 @@ pub fn draw(turns: [Turn]) -> Text {
     {ruby_blaze()}
     {amber_blaze()}
     </defs>
-    {End.all.map(end => goal(turns, end)).join("\n")}
+    {End.all.map(end => draw_end(turns, end)).join("\n")}
     """
 }
 
 // A goal is drawn with the middle of its line at the origin, and the pitch to the right.
-fn goal(turns: [Turn], end: End) -> Text {
+fn draw_end(turns: [Turn], end: End) -> Text {
   net = "x=\"{-net_depth}\" y=\"{-half_goal_width}\" width=\"{net_depth}\" height=\"{2 * half_goal_width}\""
   """
     <g transform="translate({svg.pair(end.at(0, 0))}) scale({end.inward},1)">
@@ -68,22 +95,15 @@ fn goal(turns: [Turn], end: End) -> Text {
 }
 
 fn glow(turn: Turn, end: End) -> Text {
-  (ring, mushrooms) = (turn.ring, turn.mushrooms)
-  scorer = first_scorer(ring, end, mushrooms) else panic("the ring sweeps all of the goal line")
-
-  // Rivals that burst out between the posts both score, and each lights the half that it runs to.
-  tied = mushrooms.filter(other => is_in_goal(end, other) and other.run.from == scorer.run.from)
-  upper = tied.first_where(other => other.run.to.y < other.run.from.y) else scorer
-  lower = tied.first_where(other => other.run.to.y > other.run.from.y) else scorer
-
-  (scored, last) = (ring.radius_at(scorer.run.from), ring.last_radius())
+  Goal { radius: scored, upper, lower, .. } = lit(turn, end)
+  last = turn.ring.last_radius()
   fade = tween(turn, "opacity", [
     key(scored, "0"),
     key(scored + 900, "1"),
     key(last - 7000, "1"),
     key(last, "0"),
   ])
-  halves = "<use href=\"#{upper.team.name}-blaze\" transform=\"scale(1,-1)\"/><use href=\"#{lower.team.name}-blaze\"/>"
+  halves = "<use href=\"#{upper.name}-blaze\" transform=\"scale(1,-1)\"/><use href=\"#{lower.name}-blaze\"/>"
   "<g class=\"{end.name}-goal\" opacity=\"0\">{fade}{halves}</g>"
 }
 

@@ -1,5 +1,6 @@
 import cli
 import io
+import ./report
 import ./schedule { Spores, max_spores }
 import ./spore { Spore }
 import ./window
@@ -10,6 +11,7 @@ data Options {
   turns: Turns?,   // play this many spores in turn, from 1 to 9 (by default, those placed, or 1)
   placed: Placed,  // place the next spore yourself, in meters from the top left corner
   out: cli.File?,  // save the window here instead of printing it
+  report: Bool,    // print the goals and the score instead of the window
 } where placed.size <= (turns else max_spores), "--spore is given more times than --match allows"
 
 type Turns = Int where 1 <= it <= max_spores, "has to be from 1 to 9"
@@ -27,10 +29,18 @@ fn Options.spores(self) -> Spores {
 
 fn main() -> u8 {
   options = cli.read<Options>("touchline") catch e { return cli.report(e) }
-  picture = window.draw(options.spores(), options.seed)
-  io.save_or_print(options.out?.path(), add => add(picture)) catch e {
-    return io.report(1, "touchline: {e}")
-  }
+  write(options) catch e { return io.report(1, "touchline: {e}") }
 
   0
+}
+
+// The window comes first, so that there's no report if it can't be saved.
+fn write(options: Options) {
+  spores = options.spores()
+  if options.out is not none or not options.report {
+    picture = window.draw(spores, options.seed)
+    io.save_or_print(options.out?.path(), add => add(picture))
+  }
+
+  if options.report { io.write_stdout(report.write(spores)) }
 }

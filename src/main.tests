@@ -111,3 +111,110 @@ test "a wrong number of spores is refused, and nothing is saved" with scenarios 
     expect read_file("old.svg") == "an earlier window"
   })
 }
+
+fn expect_report(arguments: Str, lines: Str) {
+  with_tool(() => {
+    expect run_command("{arguments} --report") == CommandResult { stdout: "{lines}\n" }
+  })
+}
+
+test "a report gives each goal that counts, and the score after it" with scenarios {
+  expect_report(
+    "--spore 20,10 --spore 11,34",
+    """
+      spore 1 at 20,10
+      5.75 s: amber in the left goal, 0-1
+      spore 2 at 11,34
+      24.83 s: ruby and amber in the left goal, 1-2
+      amber wins 1-2, loop 47 s
+      """,
+  )
+}
+
+test "one spore has a report too, and no full time" with scenarios {
+  expect_report(
+    "--seed 12",
+    """
+      spore 1 at 32.384,55.146
+      7.13 s: ruby in the left goal, 1-0
+      ruby wins 1-0, loop 20 s
+      """,
+  )
+}
+
+test "either goal can count for either color" with scenarios {
+  expect_report(
+    "--spore 20,10 --spore 90,20 --spore 30,60",
+    """
+      spore 1 at 20,10
+      5.75 s: amber in the left goal, 0-1
+      spore 2 at 90,20
+      26.04 s: ruby in the right goal, 1-1
+      spore 3 at 30,60
+      51.23 s: ruby in the left goal, 2-1
+      ruby wins 2-1, loop 68 s
+      """,
+  )
+}
+
+test "goals that light at the same instant both count" with scenarios {
+  expect_report(
+    "--spore 11,34 --spore 52.5,10 --spore 52.5,34",
+    """
+      spore 1 at 11,34
+      2.83 s: ruby and amber in the left goal, 1-1
+      spore 2 at 52.5,10
+      32.38 s: amber in the left goal, 1-2
+      32.38 s: ruby in the right goal, 2-2
+      spore 3 at 52.5,34
+      49.75 s: ruby and amber in the left goal, 3-3
+      49.75 s: ruby and amber in the right goal, 4-4
+      draw 4-4, loop 59 s
+      """,
+  )
+}
+
+test "a millimeter breaks a tie, and half a hundredth rounds up" with scenarios {
+  expect_report(
+    "--spore 52.499,10 --spore 52.501,10 --spore 20,30.34 --spore 0.03,34",
+    """
+      spore 1 at 52.499,10
+      10.38 s: amber in the left goal, 0-1
+      spore 2 at 52.501,10
+      28.38 s: ruby in the right goal, 1-1
+      spore 3 at 20,30.34
+      40.33 s: amber in the left goal, 1-2
+      spore 4 at 0.03,34
+      58.01 s: ruby and amber in the left goal, 2-3
+      amber wins 2-3, loop 83 s
+      """,
+  )
+}
+
+test "--report with --out saves the same window, and prints the report" with scenarios {
+  arguments = "--match 2 --seed 7 --spore 105,68 --spore 0,0"
+  lines = """
+    spore 1 at 105,68
+    6.06 s: amber in the right goal, 0-1
+    spore 2 at 0,0
+    32.06 s: amber in the left goal, 0-2
+    amber wins 0-2, loop 55 s
+    """
+  with_tool(() => {
+    expect run_command("{arguments} --report --out match.svg")
+      == CommandResult { stdout: "{lines}\n" }
+    expect read_file("match.svg") == run_command(arguments).stdout
+  })
+}
+
+test "there's no report if saving fails or an option is wrong" with scenarios {
+  (arguments, exit_code, word) = each(
+    ("--match 3 --out missing/match.svg", 1, "missing"),
+    ("--match 10", 2, "--match"),
+    ("--match 2 --spore 20,10 --spore 90,20 --spore 30,60", 2, "--spore"),
+  )
+  with_tool(() => {
+    refused = run_command("{arguments} --report")
+    expect refused.exit_code == exit_code and refused.stdout == "" and refused.stderr.contains(word)
+  })
+}

@@ -166,3 +166,19 @@ pub fn starts(spores: [Spore]) -> List<F64> {
 
   times
 }
+
+pub fn loop_seconds(spores: [Spore]) -> F64 {
+  starts(spores)[spores.size] + if spores.size > 1 { 3 } else { 0 }
+}
+
+// Returns the square of the distance from a spore to the "left" or "right" goalmouth.
+pub fn squared_gap(spore: Spore, end: Str) -> Int {
+  along = if end == "left" { spore.x } else { 105_000 - spore.x }
+  across = max((spore.y - 34_000).abs() - 3660, 0)
+  along * along + across * across
+}
+
+pub fn ends_that_count(spore: Spore) -> List<Text> {
+  ends: List<Text> = ["left", "right"]
+  ends.filter(end => ends.all(other => squared_gap(spore, end) <= squared_gap(spore, other)))
+}

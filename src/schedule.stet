@@ -6,6 +6,9 @@ import ./teams { Mushroom }
 
 pub const max_spores = 9
 
+// A match of two spores or more ends with this many seconds of full time.
+pub const full_time_seconds = 3
+
 pub type Spores = List<Spore> where 1 <= it.size <= max_spores
 
 // One spore's game, and its place in the loop.
@@ -23,7 +26,7 @@ pub type Schedule { pub readonly turns: List<Turn>, pub readonly seconds: Int }
 
 pub fn Schedule.new(spores: Spores) -> Schedule {
   rings = spores.map(spore => Ring(spore))
-  seconds = rings.sum(ring => ring.seconds)
+  seconds = rings.sum(ring => ring.seconds) + if rings.size > 1 { full_time_seconds } else { 0 }
   turns = List.filled_by(rings.size, i => Turn {
     number: i + 1,
     start: rings[..i].sum(ring => ring.seconds),

@@ -7,7 +7,7 @@ import ./window
 test "each turn lasts as long as its spore's loop alone, and the next starts as it ends" {
   plan = Schedule([Spore { x: 20_000, y: 10_000 }, Spore { x: 11_000, y: 34_000 }])
   expect plan.turns.map(turn => (turn.number, turn.start)) == [(1, 0), (2, 22)]
-  expect plan.seconds == 44
+  expect plan.seconds == 44 + 3
 }
 
 // Returns each stroke of a ring that touches the grass.

@@ -153,7 +153,7 @@ fn expect_links_to_lead_somewhere(picture: Str) {
 test "a match is one sound loop too" (spores: Spores, seed: Int) {
   set_time_limit(120s)
   picture = draw(spores, seed)
-  expect_to_loop_together(picture, model.starts(spores)[spores.size])
+  expect_to_loop_together(picture, model.loop_seconds(spores))
   expect_to_end_as_it_began(picture)
   expect_links_to_lead_somewhere(picture)
 }
