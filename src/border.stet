@@ -56,7 +56,7 @@ fn side(from: Point, to: Point) -> List<Text> {
   pieces
 }
 
-fn football(center: Point) -> Text {
+pub fn football(center: Point) -> Text {
   var pieces: List<Text> = [piece(regular(center, 2650, 40, 0), "#f1edda")]
   pieces.push(piece(regular(center, 900, 5, -0.25), "#232a44"))
   for i in 0..5 {

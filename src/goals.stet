@@ -1,5 +1,6 @@
 // Decides who scores, and draws the nets and their glow.
 import ./animation { key, tween }
+import ./border
 import ./geometry { Point, bearing, point }
 import ./palette { lead }
 import ./pitch { End, half_goal_width, net_depth }
@@ -90,21 +91,33 @@ fn draw_end(turns: [Turn], end: End) -> Text {
     {turns.map(turn => glow(turn, end)).join("\n")}
     <path d="{mesh()}" fill="none" stroke="{lead}" stroke-width="130"/>
     <rect {net} fill="none" stroke="{lead}" stroke-width="420"/>
-    </g>
+    {turns.map(turn => football(turn, end)).join("")}</g>
     """
 }
 
 fn glow(turn: Turn, end: End) -> Text {
-  Goal { radius: scored, upper, lower, .. } = lit(turn, end)
+  goal = lit(turn, end)
+  halves = "<use href=\"#{goal.upper.name}-blaze\" transform=\"scale(1,-1)\"/><use href=\"#{goal.lower.name}-blaze\"/>"
+  "<g class=\"{end.name}-goal\" opacity=\"0\">{while_glowing(turn, goal)}{halves}</g>"
+}
+
+// Returns a line that puts a ball in the net, or nothing if this goal has none in this turn.
+fn football(turn: Turn, end: End) -> Text {
+  if turn.is_alone() { return "" }
+  goal = that_count(turn).first_where(counted => counted.end == end) else return ""
+  place = "translate({-net_depth / 2 - 150},0) scale(0.56)"
+  ball = "<g transform=\"{place}\" stroke=\"{lead}\">{border.football(point(0, 0))}</g>"
+  "<g class=\"football\" opacity=\"0\">{while_glowing(turn, goal)}{ball}</g>\n"
+}
+
+fn while_glowing(turn: Turn, goal: Goal) -> Text {
   last = turn.ring.last_radius()
-  fade = tween(turn, "opacity", [
-    key(scored, "0"),
-    key(scored + 900, "1"),
+  tween(turn, "opacity", [
+    key(goal.radius, "0"),
+    key(goal.radius + 900, "1"),
     key(last - 7000, "1"),
     key(last, "0"),
   ])
-  halves = "<use href=\"#{upper.name}-blaze\" transform=\"scale(1,-1)\"/><use href=\"#{lower.name}-blaze\"/>"
-  "<g class=\"{end.name}-goal\" opacity=\"0\">{fade}{halves}</g>"
 }
 
 // A blaze is the lower half of a glowing goal. Amber's is a pool of light, rays over the pitch, and

@@ -2,6 +2,7 @@ import colors
 import ./model { Place }
 import ./player { of_class, track }
 import ./scene { Bounds, Scene }
+import ./schedule { Spores }
 import ./spore { Spore }
 import ./teams { Team }
 import ./window
@@ -134,4 +135,48 @@ test "as painted, a ruby glow mixes no red into the grass, and is paler than a r
     expect color.starts_with("#") and shape.strength("fill", 8) == 1
     expect lightness(color) > lightness(palette.tones(:ruby).body) + 0.12
   }
+}
+
+fn expect_a_football_for_each_goal_that_counts(spores: Spores) {
+  (picture, starts) = (Scene(window.draw(spores, 1)), model.starts(spores))
+  pieces = picture.named("football")
+  for end in End.all {
+    net = net_of(end, 30_340, 37_660)
+    in_net = pieces.filter(piece => {
+      Bounds { left, top, right, bottom } = piece.bounds(0)
+      net.left <= left and right <= net.right and net.top <= top and bottom <= net.bottom
+    })
+
+    balls = in_net.filter(piece => piece.get("fill", 0) == "#f1edda")
+    glows = picture.named("{end.name}-goal")
+    expect balls.all(ball => ball.bounds(0).bottom - ball.bounds(0).top > 2500)
+
+    for i, spore in spores {
+      counts = spores.size > 1 and model.ends_that_count(spore).has(end.name)
+      (scored, over) = (starts[i] + time_of_goal(spore, end), starts[i + 1])
+
+      // Times are written to within a microsecond, so the turn before has faded by then.
+      for seconds in [starts[i] + 1e-6, scored - 0.001, scored + 0.05, scored + 1, over - 0.5] {
+        glow = glows.map(shape => shape.strength("fill", seconds)).max_by(strength => strength)
+        shown = balls.map(ball => ball.strength("fill", seconds)).filter(strength => strength > 0)
+        expect shown.size == if counts and seconds > scored { 1 } else { 0 }
+        expect shown.all(strength => strength == glow)
+      }
+    }
+  }
+}
+
+test "as painted, a football shows in the net of a goal that counts, while it glows" (
+  spores: Spores,
+) {
+  set_time_limit(120s)
+  expect_a_football_for_each_goal_that_counts(spores)
+}
+
+test "that holds when both goals count, and for nine spores" {
+  expect_a_football_for_each_goal_that_counts(model.nine_spores())
+}
+
+test "a window of one spore has no football" (spore: Spore) {
+  expect of_class(window.draw([spore], 1), "football").is_empty()
 }

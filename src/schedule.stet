@@ -38,6 +38,9 @@ pub fn Schedule.new(spores: Spores) -> Schedule {
   Schedule { turns, seconds }
 }
 
+// Whether this is its window's only turn, which then has no scoreboard, football or full time.
+pub fn Turn.is_alone(self) -> Bool { @loop_seconds == @ring.seconds }
+
 // Returns when this turn's ring has a radius.
 pub fn Turn.time_at(self, radius: F64) -> F64 {
   F64(@start) + (radius - F64(first_radius)) / F64(speed)
