@@ -74,7 +74,7 @@ fn regular(center: Point, radius: F64, sides: Size, first_turn: F64) -> List<Poi
   List.filled_by(sides, i => center + bearing(first_turn + F64(i) / F64(sides)) * radius)
 }
 
-fn piece(corners: [Point], color: Str) -> Text {
+pub fn piece(corners: [Point], color: Str) -> Text {
   outline = svg.polygon(corners)
   "<path d=\"{outline}\" fill=\"{color}\"/><path d=\"{outline}\" fill=\"url(#gleam)\"/>"
 }

@@ -8,6 +8,7 @@ import ./palette { lead }
 import ./pitch
 import ./ring
 import ./schedule { Schedule, Spores, Turn }
+import ./scoreboard
 import ./svg
 import ./traces
 
@@ -16,6 +17,7 @@ import ./traces
 pub fn draw(spores: Spores, seed: Int) -> Text uses nothing {
   plan = Schedule(spores)
   turns = plan.turns
+  board = if turns.size > 1 { scoreboard.draw(plan) + "\n" } else { "" }
   (width, height) = (F64(pitch.length) + 2 * margin, F64(pitch.width) + 2 * margin)
   """
     <svg xmlns="http://www.w3.org/2000/svg" viewBox="{-margin} {-margin} {width} {height}" stroke-linejoin="round">
@@ -29,7 +31,7 @@ pub fn draw(spores: Spores, seed: Int) -> Text uses nothing {
     {widening_rings(turns)}
     {border.draw()}
     {turns.map(turn => landing_spore(turn)).join("\n")}
-    {mushrooms.draw(turns)}
+    {board}{mushrooms.draw(turns)}
     </svg>
 
     """

@@ -1,0 +1,82 @@
+// The scoreboard, which is set into the top border.
+import ./animation { Cue, cue }
+import ./border
+import ./geometry { Point, point }
+import ./goals { Goal }
+import ./numerals
+import ./palette { lead }
+import ./pitch
+import ./schedule { Schedule }
+import ./score { Score }
+import ./teams { Team }
+
+// It's as tall as the border and its outer lead. A mushroom on the touchline stops short of it.
+const center: Point = point(pitch.center_spot.x, -7400)
+const half_height: F64 = 2330
+
+// Each team has a plaque at one end. The board takes the place of five of the border's jewels.
+const half_width: F64 = 19_900
+const plaque_half_width: F64 = 3900
+
+// A score, and the time from the loop's start for which it's the latest.
+data Spell { score: Score, from: F64, until: F64 }
+
+pub fn draw(plan: Schedule) -> Text {
+  counted = plan.turns.flat_map(turn => goals.that_count(turn))
+  """
+    <g class="scoreboard" stroke="{lead}" stroke-width="340">
+    {panel(center, half_width, "#182f86")}
+    {Team.all.map(team => panel(plaque(team), plaque_half_width, palette.tones(team).body)).join("\n")}
+    {spells(counted, F64(plan.seconds)).map(spell => figures(plan, spell)).join("\n")}
+    </g>
+    """
+}
+
+// Returns 0-0, and then the score after each goal. Where two goals tie, the score between them
+// lasts for no time.
+fn spells(counted: [Goal], end: F64) -> List<Spell> {
+  require every i in 1..counted.size { counted[i - 1].time <= counted[i].time }
+
+  List.filled_by(counted.size + 1, i => Spell {
+    score: Score(counted[..i]),
+    from: if i == 0 { 0 } else { counted[i - 1].time },
+    until: if i == counted.size { end } else { counted[i].time },
+  })
+}
+
+fn figures(plan: Schedule, spell: Spell) -> Text {
+  ruby = numerals.outline(spell.score.ruby, plaque(:ruby))
+  amber = numerals.outline(spell.score.amber, plaque(:amber))
+  glass = "<path d=\"{ruby}\" fill=\"#fffbe0\"/><path d=\"{amber}\" fill=\"{lead}\"/>"
+  shown(plan, "score", spell.from, spell.until, "<g stroke=\"none\">{glass}</g>")
+}
+
+// Shows something from the very instant of one time until that of another. So that the loop has no
+// jump, what's on show at its end fades out in the last second, and what's there at its start fades
+// back in.
+fn shown(plan: Schedule, class: Str, from: F64, until: F64, markup: Str) -> Text {
+  end = F64(plan.seconds)
+  var cues = List<Cue>()
+  if from > 0 { cues += [cue(from, "0"), cue(from, "1")] }
+  if until < end {
+    cues += [cue(until, "1"), cue(until, "0")]
+  } else {
+    cues += [cue(end - 1, "1"), cue(end - 0.5, "0")]
+  }
+
+  if from == 0 { cues += [cue(end - 0.5, "0"), cue(end, "1")] }
+  fade = animation.tween_loop(plan.seconds, "opacity", cues)
+  "<g class=\"{class}\" opacity=\"{cues[0].value}\">{fade}{markup}</g>"
+}
+
+// Returns the center of a team's plaque.
+fn plaque(team: Team) -> Point {
+  reach = point(half_width - plaque_half_width, 0)
+  if team is :ruby { center - reach } else { center + reach }
+}
+
+fn panel(middle: Point, reach: F64, color: Str) -> Text {
+  (across, down) = (point(reach, 0), point(0, half_height))
+  corners = [-across - down, across - down, across + down, down - across]
+  border.piece(corners.map(corner => middle + corner), color)
+}
