@@ -70,7 +70,7 @@ pub fn football(center: Point) -> Text {
   "<g stroke-width=\"170\">{pieces.join("")}</g>"
 }
 
-fn regular(center: Point, radius: F64, sides: Size, first_turn: F64) -> List<Point> {
+pub fn regular(center: Point, radius: F64, sides: Size, first_turn: F64) -> List<Point> {
   List.filled_by(sides, i => center + bearing(first_turn + F64(i) / F64(sides)) * radius)
 }
 

@@ -38,6 +38,8 @@ pub fn Schedule.new(spores: Spores) -> Schedule {
   Schedule { turns, seconds }
 }
 
+pub fn Turn.end(self) -> Int { @start + @ring.seconds }
+
 // Whether this is its window's only turn, which then has no scoreboard, football or full time.
 pub fn Turn.is_alone(self) -> Bool { @loop_seconds == @ring.seconds }
 

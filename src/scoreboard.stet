@@ -6,15 +6,17 @@ import ./goals { Goal }
 import ./numerals
 import ./palette { lead }
 import ./pitch
-import ./schedule { Schedule }
+import ./schedule { Schedule, Turn }
 import ./score { Score }
+import ./svg
 import ./teams { Team }
 
 // It's as tall as the border and its outer lead. A mushroom on the touchline stops short of it.
 const center: Point = point(pitch.center_spot.x, -7400)
 const half_height: F64 = 2330
 
-// Each team has a plaque at one end. The board takes the place of five of the border's jewels.
+// Each team has a plaque at one end, and the lamps are between them. The board takes the place of
+// five of the border's jewels.
 const half_width: F64 = 19_900
 const plaque_half_width: F64 = 3900
 
@@ -25,7 +27,7 @@ pub fn draw(plan: Schedule) -> Text {
   counted = plan.turns.flat_map(turn => goals.that_count(turn))
   """
     <g class="scoreboard" stroke="{lead}" stroke-width="340">
-    {panel(center, half_width, "#182f86")}
+    {plan.turns.map(turn => lamp(plan, turn)).join("\n")}
     {Team.all.map(team => panel(plaque(team), plaque_half_width, palette.tones(team).body)).join("\n")}
     {spells(counted, F64(plan.seconds)).map(spell => figures(plan, spell)).join("\n")}
     </g>
@@ -49,6 +51,24 @@ fn figures(plan: Schedule, spell: Spell) -> Text {
   amber = numerals.outline(spell.score.amber, plaque(:amber))
   glass = "<path d=\"{ruby}\" fill=\"#fffbe0\"/><path d=\"{amber}\" fill=\"{lead}\"/>"
   shown(plan, "score", spell.from, spell.until, "<g stroke=\"none\">{glass}</g>")
+}
+
+// Each lamp has an equal share of the glass between the plaques.
+fn lamp(plan: Schedule, turn: Turn) -> Text {
+  count = plan.turns.size
+  reach = (half_width - 2 * plaque_half_width) / F64(count)
+  middle = center + point(reach * F64(2 * turn.number - 1 - count), 0)
+  bulb = border.regular(middle, 1050, 16, 0)
+  light = "<path d=\"{svg.polygon(bulb)}\" fill=\"#fffbe0\"/>"
+  glass = panel(middle, reach, "#182f86")
+  lit = shown(
+    plan,
+    "lit",
+    F64(turn.start),
+    F64(turn.end()),
+    panel(middle, reach, "#5aa9f5") + light,
+  )
+  "<g class=\"lamp\" stroke-width=\"200\">{glass}{border.piece(bulb, "#46547f")}{lit}</g>"
 }
 
 // Shows something from the very instant of one time until that of another. So that the loop has no

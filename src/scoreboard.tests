@@ -166,3 +166,30 @@ test "it's in view, and clear of the chalk and of a mushroom on the touchline" {
 test "a window of one spore has no scoreboard" (spore: Spore) {
   expect not window.draw([spore], 1).contains("score")
 }
+
+test "there's a row of lamps, one for each spore, and only this turn's is lit" {
+  spores: Spores = copy model.nine_spores()[..each(2, 3, 9)]
+  (picture, starts) = (Scene(window.draw(spores, 1)), model.starts(spores))
+  lights = picture.named("lamp").filter(shape => shape.get("fill", 0) == "#fffbe0")
+  expect lights.size == spores.size
+  for i in 1..lights.size {
+    (before, after) = (lights[i - 1].bounds(0), lights[i].bounds(0))
+    expect before.right < after.left and before.top == after.top
+  }
+
+  for turn in 0..spores.size {
+    for seconds in [starts[turn] + 1e-6, starts[turn] + 8, starts[turn + 1] - 1e-6] {
+      for i, light in lights {
+        expect light.strength("fill", seconds) == if i == turn { 1 } else { 0 }
+      }
+    }
+  }
+
+  // None is lit at full time, until the first fades in with the 0-0.
+  whistle = starts[spores.size]
+  for seconds in [whistle + 1e-6, whistle + 2.4] {
+    expect lights.all(light => light.strength("fill", seconds) == 0)
+  }
+
+  expect lights[0].strength("fill", whistle + 2.999) > 0.99 and lights[0].strength("fill", 0) == 1
+}
