@@ -12,15 +12,19 @@ pub const margin: F64 = F64(pitch.apron) + band + 600
 
 const blues: List<Text> = ["#1b3f9e", "#2656b8", "#182f86", "#2a49ad", "#1c5aa6"]
 
-pub fn draw() -> Text {
-  // These are the corners of the line down the middle of the band, in clockwise order.
+// These are the corners of the line down the middle of the band, in clockwise order.
+const bends: List<Point> = {
   out = F64(pitch.apron) + band / 2
   (right, bottom) = (F64(pitch.length) + out, F64(pitch.width) + out)
-  corners = [point(-out, -out), point(right, -out), point(right, bottom), point(-out, bottom)]
+  [point(-out, -out), point(right, -out), point(right, bottom), point(-out, bottom)]
+}
 
+pub data Jewel { center: Point, corners: List<Point>, team: Team }
+
+pub fn draw() -> Text {
   var pieces = List<Text>()
-  for i, corner in corners { pieces += side(corner, corners[(i + 1) % 4]) }
-  for corner in corners { pieces.push(football(corner)) }
+  for i, bend in bends { pieces += side(bend, bends[(i + 1) % 4]) }
+  for bend in bends { pieces.push(football(bend)) }
   """
     <radialGradient id="gleam" r="0.72" fx="0.35" fy="0.3">
     <stop stop-color="#fff" stop-opacity="0.26"/><stop offset="0.6" stop-color="#446" stop-opacity="0.05"/><stop offset="1" stop-color="#001" stop-opacity="0.35"/>
@@ -33,13 +37,11 @@ pub fn draw() -> Text {
 
 // A side is a row of tiles. Each has a pearl, and a jewel sits on each joint.
 fn side(from: Point, to: Point) -> List<Text> {
-  along = unit(to - from)
-  across = along.perpendicular() * (band / 2)
-  count = if distance(from, to) > F64(pitch.length) { 14 } else { 10 }
-  joints = List.filled_by(count + 1, i => from.mix(to, F64(i) / F64(count)))
+  across = unit(to - from).perpendicular() * (band / 2)
+  joints = joints_between(from, to)
 
   var pieces = List<Text>()
-  for i in 0..count {
+  for i in 0..joints.size - 1 {
     (start, end) = (joints[i], joints[i + 1])
     middle = (start + end) / 2
     pieces.push(piece([start - across, end - across, end, start], blues[i % blues.size]))
@@ -47,13 +49,33 @@ fn side(from: Point, to: Point) -> List<Text> {
     pieces.push(piece(regular(middle, 950, 16, 0), "#cfe3f2"))
   }
 
-  for i in 1..count {
-    (at, team) = (joints[i], Team.all[i % 2])
-    reach = along * band * 0.55
-    pieces.push(piece([at - reach, at - across, at + reach, at + across], palette.tones(team).deep))
+  pieces
+    + jewels_between(from, to).map(jewel => piece(jewel.corners, palette.tones(jewel.team).deep))
+}
+
+// Returns the ends of a side's tiles.
+fn joints_between(from: Point, to: Point) -> List<Point> {
+  count = if distance(from, to) > F64(pitch.length) { 14 } else { 10 }
+  List.filled_by(count + 1, i => from.mix(to, F64(i) / F64(count)))
+}
+
+fn jewels_between(from: Point, to: Point) -> List<Jewel> {
+  (along, joints) = (unit(to - from), joints_between(from, to))
+  (reach, across) = (along * band * 0.55, along.perpendicular() * (band / 2))
+  var found = List<Jewel>()
+  for i in 1..joints.size - 1 {
+    at = joints[i]
+    corners: List<Point> = [at - reach, at - across, at + reach, at + across]
+    found.push(Jewel { center: at, corners, team: Team.all[i % 2] })
   }
 
-  pieces
+  found
+}
+
+pub fn jewels() -> List<Jewel> {
+  var found = List<Jewel>()
+  for i, bend in bends { found += jewels_between(bend, bends[(i + 1) % 4]) }
+  found
 }
 
 pub fn football(center: Point) -> Text {

@@ -5,7 +5,7 @@ import ./geometry { Point, bearing, point }
 import ./palette { lead }
 import ./pitch { End, half_goal_width, net_depth }
 import ./ring { Ring }
-import ./schedule { Turn }
+import ./schedule { Schedule, Turn }
 import ./svg
 import ./teams { Mushroom, Team }
 
@@ -21,6 +21,10 @@ pub fn that_count(turn: Turn) -> List<Goal> {
   if left.radius < right.radius { return [left] }
   if right.radius < left.radius { return [right] }
   [left, right]
+}
+
+pub fn all_that_count(plan: Schedule) -> List<Goal> {
+  plan.turns.flat_map(turn => that_count(turn))
 }
 
 fn lit(turn: Turn, end: End) -> Goal {

@@ -24,7 +24,7 @@ const plaque_half_width: F64 = 3900
 data Spell { score: Score, from: F64, until: F64 }
 
 pub fn draw(plan: Schedule) -> Text {
-  counted = plan.turns.flat_map(turn => goals.that_count(turn))
+  counted = goals.all_that_count(plan)
   """
     <g class="scoreboard" stroke="{lead}" stroke-width="340">
     {plan.turns.map(turn => lamp(plan, turn)).join("\n")}

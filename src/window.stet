@@ -1,6 +1,7 @@
 // Puts the window together, from the back to the front. One SVG unit is a millimeter of pitch.
 import ./animation { key, transform, tween }
 import ./border { margin }
+import ./full_time
 import ./goals
 import ./grass
 import ./mushrooms
@@ -17,7 +18,7 @@ import ./traces
 pub fn draw(spores: Spores, seed: Int) -> Text uses nothing {
   plan = Schedule(spores)
   turns = plan.turns
-  board = if turns.size > 1 { scoreboard.draw(plan) + "\n" } else { "" }
+  trimmings = if turns.size > 1 { "{full_time.draw(plan)}\n{scoreboard.draw(plan)}\n" } else { "" }
   (width, height) = (F64(pitch.length) + 2 * margin, F64(pitch.width) + 2 * margin)
   """
     <svg xmlns="http://www.w3.org/2000/svg" viewBox="{-margin} {-margin} {width} {height}" stroke-linejoin="round">
@@ -31,7 +32,7 @@ pub fn draw(spores: Spores, seed: Int) -> Text uses nothing {
     {widening_rings(turns)}
     {border.draw()}
     {turns.map(turn => landing_spore(turn)).join("\n")}
-    {board}{mushrooms.draw(turns)}
+    {trimmings}{mushrooms.draw(turns)}
     </svg>
 
     """

@@ -1,0 +1,45 @@
+// After the last turn, the border's jewels shine in the winner's color.
+import ./animation { cue }
+import ./border { Jewel }
+import ./goals
+import ./palette { lead }
+import ./schedule { Schedule, full_time_seconds }
+import ./score { Score }
+import ./svg
+import ./teams { Team }
+
+pub fn draw(plan: Schedule) -> Text {
+  winner = Score(goals.all_that_count(plan)).winner()
+  (whistle, end) = (F64(plan.seconds - full_time_seconds), F64(plan.seconds))
+  fade = animation.tween_loop(plan.seconds, "opacity", [
+    cue(whistle, "0"),
+    cue(whistle + 0.2, "1"),
+    cue(end - 1, "1"),
+    cue(end, "0"),
+  ])
+
+  // In a draw each jewel keeps its own color, and so they alternate.
+  """
+    <defs>
+    {Team.all.map(team => radiance(team)).join("\n")}
+    </defs>
+    <g class="full-time" opacity="0">{fade}
+    {border.jewels().map(jewel => shining(jewel, winner else jewel.team)).join("\n")}
+    </g>
+    """
+}
+
+fn radiance(team: Team) -> Text {
+  tones = palette.tones(team)
+  """
+    <radialGradient id="{team.name}-shine"><stop offset="0.1" stop-color="{tones.bright}"/><stop offset="0.75" stop-color="{tones.body}"/></radialGradient>
+    <radialGradient id="{team.name}-halo"><stop offset="0.55" stop-color="{tones.bright}"/><stop offset="1" stop-color="{tones.body}" stop-opacity="0"/></radialGradient>
+    """
+}
+
+fn shining(jewel: Jewel, team: Team) -> Text {
+  (x, y) = (svg.number(jewel.center.x), svg.number(jewel.center.y))
+  halo = "<circle cx=\"{x}\" cy=\"{y}\" r=\"3200\" fill=\"url(#{team.name}-halo)\"/>"
+  glass = "fill=\"url(#{team.name}-shine)\" stroke=\"{lead}\" stroke-width=\"340\""
+  "{halo}<path d=\"{svg.polygon(jewel.corners)}\" {glass}/>"
+}

@@ -1,0 +1,54 @@
+import ./model
+import ./report
+import ./scene { Scene, Shape }
+import ./schedule { Spores }
+import ./spore { Spore }
+import ./window
+
+// A pane is ruled out first, since the player can't work out its changing color.
+fn is_jewel(shape: Shape) -> Bool {
+  not shape.is_named("pane") and (shape.get("fill", 0) else "") is "#9c0a2c" | "#d47400"
+}
+
+fn expect_jewels_to_shine_for_the_winner(spores: Spores) {
+  picture = Scene(window.draw(spores, 1))
+  shine = picture.named("full-time")
+
+  // Each jewel is covered by a shining one.
+  jewels = picture.shapes.filter(shape => is_jewel(shape))
+  faces = shine.filter(shape => shape.tag() == "path")
+  expect jewels.size == 44
+  expect faces.map(face => face.bounds(0)) == jewels.map(jewel => jewel.bounds(0))
+  first = picture.shapes.find_where(shape => shape.is_named("full-time")) else panic("no shine")
+  expect picture.shapes[first..].all(shape => not is_jewel(shape))
+
+  verdict = report.write(spores)
+  for team in Team.all {
+    expect shine.any(shape => picture.team_of(shape, "fill") == team)
+      == (verdict.contains("\n{team.name} wins ") or verdict.contains("\ndraw "))
+  }
+
+  whistle = model.starts(spores)[spores.size]
+  for shape in shine {
+    expect [0.0, whistle / 2, whistle - 1e-6].all(seconds => shape.strength("fill", seconds) == 0)
+    expect [0.21, 1.99].all(seconds => shape.strength("fill", whistle + seconds) == 1)
+    expect 0 < shape.strength("fill", whistle + 2.999) < 0.01
+  }
+}
+
+test "at full time every jewel shines, in the color that the report says won" (
+  first: Spore,
+  others: Spores,
+) {
+  set_time_limit(120s)
+  expect_jewels_to_shine_for_the_winner([first] + others.first_items(8))
+}
+
+test "that holds for a win by either color, and for a draw" {
+  (ruby, amber) = (Spore { x: 90_000, y: 20_000 }, Spore { x: 20_000, y: 10_000 })
+  expect_jewels_to_shine_for_the_winner([each(ruby, amber), each(ruby, amber)])
+}
+
+test "a window of one spore has no full time" (spore: Spore) {
+  expect not window.draw([spore], 1).contains("full-time")
+}
