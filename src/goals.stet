@@ -17,6 +17,22 @@ pub fn Goal.is_lit_by(self, team: Team) -> Bool { @upper == team or @lower == te
 // Returns the goal that's lit first in a turn, or both, left and then right, if they tie. A tie is
 // exact, since each radius is the square root of a whole number of square millimeters.
 pub fn that_count(turn: Turn) -> List<Goal> {
+  claim result.size == 1
+    or (result.size == 2 and result[0].end is :left and result[1].end is :right)
+
+  // No mushroom gets between either pair of posts before a goal that counts.
+  claim every goal in result {
+    is_reached_at(turn, goal.end, goal.radius)
+      and every end: End { not is_reached_before(turn, end, goal.radius) }
+  }
+
+  // A goal that's reached at the same instant as one that counts isn't left out.
+  claim every end: End {
+    if is_reached_at(turn, end, result[0].radius) {
+      any goal in result { goal.end == end }
+    }
+  }
+
   (left, right) = (lit(turn, :left), lit(turn, :right))
   if left.radius < right.radius { return [left] }
   if right.radius < left.radius { return [right] }
@@ -27,7 +43,22 @@ pub fn all_that_count(plan: Schedule) -> List<Goal> {
   plan.turns.flat_map(turn => that_count(turn))
 }
 
+spec fn is_reached_at(turn: Turn, end: End, radius: F64) -> Bool {
+  any one in turn.mushrooms {
+    is_in_goal(end, one) and turn.ring.radius_at(one.run.from) == radius
+  }
+}
+
+spec fn is_reached_before(turn: Turn, end: End, radius: F64) -> Bool {
+  any one in turn.mushrooms {
+    is_in_goal(end, one) and turn.ring.radius_at(one.run.from) < radius
+  }
+}
+
 fn lit(turn: Turn, end: End) -> Goal {
+  claim result.end == end and is_reached_at(turn, end, result.radius)
+  claim not is_reached_before(turn, end, result.radius)
+
   (ring, mushrooms) = (turn.ring, turn.mushrooms)
   scorer = first_scorer(ring, end, mushrooms) else panic("the ring sweeps all of the goal line")
 

@@ -25,6 +25,27 @@ pub type Turn {
 pub type Schedule { pub readonly turns: List<Turn>, pub readonly seconds: Int }
 
 pub fn Schedule.new(spores: Spores) -> Schedule {
+  // Each spore has a turn, with the ring that it would have alone.
+  claim result.turns.size == spores.size
+  claim every i, turn in result.turns {
+    turn.number == i + 1 and turn.ring == Ring(spores[i]) and turn.loop_seconds == result.seconds
+  }
+
+  // The next turn starts as one ends, and a match has three more seconds after the last.
+  claim result.turns[0].start == 0
+  claim every i in 1..spores.size {
+    result.turns[i].start == result.turns[i - 1].start + result.turns[i - 1].ring.seconds
+  }
+
+  claim result.seconds
+      - (result.turns[spores.size - 1].start + result.turns[spores.size - 1].ring.seconds)
+    == if spores.size == 1 { 0 } else { 3 }
+
+  // No two turns overlap, so only one ring is ever growing.
+  claim every i, turn in result.turns {
+    every later in result.turns[i + 1..] { turn.start + turn.ring.seconds <= later.start }
+  }
+
   rings = spores.map(spore => Ring(spore))
   seconds = rings.sum(ring => ring.seconds) + if rings.size > 1 { full_time_seconds } else { 0 }
   turns = List.filled_by(rings.size, i => Turn {

@@ -39,11 +39,58 @@ pub fn draw(plan: Schedule) -> Text {
 fn spells(counted: [Goal], end: F64) -> List<Spell> {
   require every i in 1..counted.size { counted[i - 1].time <= counted[i].time }
 
+  // Whenever a score is on show, it's that of just the goals that have counted by then.
+  claim every spell in result {
+    every now: F64 {
+      if spell.from <= now < spell.until {
+        spell.score.ruby == points(counted, :ruby, now)
+          and spell.score.amber == points(counted, :amber, now)
+      }
+    }
+  }
+
+  // Each takes over from the one before, from the loop's start to its end.
+  claim result.size > 0 and result[0].from == 0 and identical(result[result.size - 1].until, end)
+  claim every i in 1..result.size { identical(result[i].from, result[i - 1].until) }
+
+  prove every i in 0..=counted.size {
+    every now: F64 {
+      if is_after_just(counted, i, now) { has_points(counted, i, now) }
+    }
+  } by {
+    only_earlier_goals_count(counted, i, now)
+  }
+
   List.filled_by(counted.size + 1, i => Spell {
     score: Score(counted[..i]),
     from: if i == 0 { 0 } else { counted[i - 1].time },
     until: if i == counted.size { end } else { counted[i].time },
   })
+}
+
+spec fn points(counted: [Goal], team: Team, now: F64) -> Int {
+  counted.count(goal => goal.time <= now and (goal.upper == team or goal.lower == team))
+}
+
+// Whether a time is after the first `so_far` goals, and before the next.
+spec fn is_after_just(counted: [Goal], so_far: Int, now: F64) -> Bool {
+  (so_far == 0 or counted[so_far - 1].time <= now)
+    and (so_far == counted.size or now < counted[so_far].time)
+}
+
+spec fn has_points(counted: [Goal], so_far: Int, now: F64) -> Bool {
+  points(counted, :ruby, now) == counted[..so_far].count(goal => goal.is_lit_by(:ruby))
+    and points(counted, :amber, now) == counted[..so_far].count(goal => goal.is_lit_by(:amber))
+}
+
+proof fn only_earlier_goals_count(counted: [Goal], so_far: Int, now: F64) {
+  require every i in 1..counted.size { counted[i - 1].time <= counted[i].time }
+  require 0 <= so_far <= counted.size, is_after_just(counted, so_far, now)
+  claim has_points(counted, so_far, now)
+
+  if counted.size > 0 {
+    only_earlier_goals_count(counted[..counted.size - 1], min(so_far, counted.size - 1), now)
+  }
 }
 
 fn figures(plan: Schedule, spell: Spell) -> Text {
