@@ -1,9 +1,10 @@
 # Notes
 
 ## Open questions
-- **Which of the seed's spores follow the placed ones?** Here a placed spore takes the place of the
-  seed's, so the third turn gets the seed's third spore however many are placed. The other reading
-  is that the seed's first spore comes straight after the last placed one.
+- **How should a game fit a `--turn` that's too short for it?** The ticket only says what happens
+  with time to spare. The ring has to clear the grass, so here all that follows the landing is sped
+  up evenly, to end with the turn. A corner's 25 seconds of play take 9 with `--turn 10`, which is
+  2.8 times as fast, and its goals come that much sooner.
 
 ## What must always hold
 1. Every mushroom stands on both the ring and the chalk, at every moment of every turn. Within a
@@ -16,13 +17,15 @@
    never before.
 5. Only one ring is ever on the grass. It widens steadily, and clears the farthest corner before the
    next spore wakes. The loop has no jump.
-6. The same seed and spores always give the same window. A spore's turn lasts as long, and plays the
-   same game, as its window alone.
+6. The same seed, spores and `--turn` always give the same window. A spore's turn lasts as long, and
+   plays the same game, as its window alone with the same `--turn`.
 7. Only the goal that's lit first in a turn counts, or both if they light at the very same instant.
    It gives a point to each color that lights it.
 8. At every moment until the score fades, the scoreboard shows just the goals that have counted so
    far, and agrees with the report.
 9. The scoreboard never hides chalk or a mushroom.
+10. With `--turn S`, every turn lasts exactly S seconds, wherever its spore lands.
+11. `--turn` never changes the spores, the glass, which goals count or who wins.
 
 ## Other rules
 - A mushroom stands on the crossing with its foot, and is drawn upright.
@@ -33,16 +36,20 @@
 - If a ruby and an amber burst out between the posts, each lights half of the goal.
 - A pane lights as a whole, from when the ring reaches the part of it that can be seen. It's
   brightest when the ring is halfway over that part, and dark again when the ring is 15 meters past.
-- A goal glows until its turn's last second or so, and then fades. Its football comes and goes with
-  the glow.
+- A goal glows until its turn's last second or so, however long the turn, and then fades. Its
+  football comes and goes with the glow.
 - A ruby goal's glow doesn't muddy the grass, or hide ruby mushrooms.
 - The center spot and the penalty spots are chalked as circles a meter wide, and get mushrooms like
   any other chalk. The nets and the border aren't chalk.
-- The spore takes a second to land, and is easy to see as it falls. The ring grows by 6 meters a
-  second, so a turn lasts from 16 to 26 seconds. Each loop replays the same match.
+- The spore always takes a second to land, and is easy to see as it falls. Without `--turn`, the ring
+  grows by 6 meters a second, so a turn lasts from 16 to 26 seconds. Each loop replays the same match.
+- Play is never slowed. A turn with time to spare rests, with its goals glowing, its football showing
+  and its lamp lit. The spore has faded by then, with its ring.
+- In a turn that's sped up, the flashes, the puffs and the panes' light keep pace with the ring.
 - A spore is placed to the nearest millimeter, and one off the pitch is refused.
-- The seed's first, second and later spores depend on the seed alone. If every spore is placed, the
-  seed only changes the glass, which is cut once for the whole match.
+- The seed's first, second and later spores depend on the seed alone. A placed spore takes the place
+  of the seed's, so the third turn gets the seed's third spore unless a third is placed.
+- If every spore is placed, the seed only changes the glass, which is cut once for the whole match.
 - The scoreboard's numerals need no font, and can be read in a window 800 pixels wide.
 - Only the lamp of the turn that's being played is lit, and none at full time.
 - Full time lasts three seconds. The score shows for two, and in the third the scoreboard fades back
