@@ -1,5 +1,5 @@
 // SVG animations that all last for the whole loop, and so stay in step however long they play.
-// Within a turn, they run on its ring's clock.
+// A turn's play runs on its ring's clock.
 import ./schedule { Turn }
 
 // The value that an attribute has when a turn's ring reaches a radius.
@@ -54,7 +54,7 @@ fn timeline(loop_seconds: Int, steps: [Cue]) -> Text {
   "keyTimes=\"0;{times};1\" values=\"{first};{values};{last}\" {looping(loop_seconds)}"
 }
 
-// Eight places time the ring to two thousandths of a millimeter in a loop of half a minute, and
+// Eight places time the ring to three thousandths of a millimeter in a loop of half a minute, and
 // nine do in the longest match.
 fn key_time(loop_seconds: Int, time: F64) -> Text {
   progress = time / F64(loop_seconds)

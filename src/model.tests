@@ -1,5 +1,6 @@
 // A slow, plain model of ring and chalk, with its measurements from the Laws of the Game. It works
 // on whole lines and circles, one radius at a time, and shares no geometry with the program.
+import ./schedule { TurnSeconds }
 import ./spore { Spore }
 
 pub data Place { x: F64, y: F64 }
@@ -153,22 +154,34 @@ pub fn nine_spores() -> List<Spore> {
   places.map(((x, y)) => Spore { x, y })
 }
 
-// Returns when each turn starts, and then when the last one ends. A turn has a second for the spore
-// to land, and the whole seconds that the ring takes to get more than 15 meters past the grass.
-pub fn starts(spores: [Spore]) -> List<F64> {
+// Unless its length is chosen, a turn has a second for the spore to land, and the whole seconds
+// that the ring takes to get more than 15 meters past the grass.
+pub fn usual_seconds(spore: Spore) -> F64 {
+  along = F64(max(spore.x, 105_000 - spore.x) + 5000)
+  across = F64(max(spore.y, 68_000 - spore.y) + 5000)
+  reach = (along * along + across * across).sqrt() + 15_000
+  1 + (reach / 6000).floor() + 1
+}
+
+// Returns how many times as fast as usual a game goes, once its spore has landed.
+pub fn haste(spore: Spore, turn_seconds: TurnSeconds?) -> F64 {
+  chosen = turn_seconds else return 1
+  max((usual_seconds(spore) - 1) / F64(chosen - 1), 1)
+}
+
+// Returns when each turn starts, and then when the last one ends.
+pub fn starts(spores: [Spore], turn_seconds: TurnSeconds? = none) -> List<F64> {
   var times: List<F64> = [0]
   for spore in spores {
-    along = F64(max(spore.x, 105_000 - spore.x) + 5000)
-    across = F64(max(spore.y, 68_000 - spore.y) + 5000)
-    reach = (along * along + across * across).sqrt() + 15_000
-    times.push(times[times.size - 1] + 1 + (reach / 6000).floor() + 1)
+    length = if turn_seconds is some(chosen) { F64(chosen) } else { usual_seconds(spore) }
+    times.push(times[times.size - 1] + length)
   }
 
   times
 }
 
-pub fn loop_seconds(spores: [Spore]) -> F64 {
-  starts(spores)[spores.size] + if spores.size > 1 { 3 } else { 0 }
+pub fn loop_seconds(spores: [Spore], turn_seconds: TurnSeconds? = none) -> F64 {
+  starts(spores, turn_seconds)[spores.size] + if spores.size > 1 { 3 } else { 0 }
 }
 
 // Returns the square of the distance from a spore to the "left" or "right" goalmouth.

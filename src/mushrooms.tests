@@ -2,7 +2,7 @@
 import ./model { Place, apart }
 import ./player { Track, of_class, track }
 import ./scene { Scene }
-import ./schedule { Spores }
+import ./schedule { Spores, TurnSeconds }
 import ./spore { Spore }
 import ./window
 
@@ -11,8 +11,8 @@ data Runner { visibility: Track, motion: Track }
 // One turn, which lasts from one share of the loop until another.
 data Replay { spore: Spore, from: F64, until: F64, radius: Track, runners: List<Runner> }
 
-fn replays(spores: Spores) -> List<Replay> {
-  (picture, starts) = (window.draw(spores, 1), model.starts(spores))
+fn replays(spores: Spores, turn_seconds: TurnSeconds? = none) -> List<Replay> {
+  (picture, starts) = (window.draw(spores, 1, turn_seconds), model.starts(spores, turn_seconds))
   rings = of_class(picture, "ring").map(line => track(line, "r"))
   everyone = of_class(picture, "mushroom")
     .map(line => Runner { visibility: track(line, "visibility"), motion: track(line, "transform") })
@@ -120,6 +120,14 @@ test "that holds in every turn of a match" (spores: Spores) {
 test "that holds in the ninth turn as in the first, however long the loop" {
   set_time_limit(120s)
   for game in replays(each(model.nine_spores(), List.filled(9, Spore { x: 1, y: 1 }))) {
+    game.expect_on_ring_and_chalk()
+    game.expect_every_crossing_taken()
+  }
+}
+
+test "that holds in the shortest turns and the longest, and where only some hurry" {
+  set_time_limit(120s)
+  for game in replays(model.nine_spores(), each(10, 21, 60)) {
     game.expect_on_ring_and_chalk()
     game.expect_every_crossing_taken()
   }

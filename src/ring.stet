@@ -1,9 +1,9 @@
-// The ring, which is also its turn's clock: every event is timed by the ring's radius.
+// The ring, which is also its game's clock: all of the play is timed by the ring's radius.
 import ./geometry { Point, distance }
 import ./pitch
 import ./spore { Spore }
 
-// How many millimeters the radius grows in a second.
+// How many millimeters the radius grows in a second, unless a short turn hurries it.
 pub const speed = 6000
 
 // The spore takes a second to land, and during that second the radius counts up to 0.
@@ -12,12 +12,13 @@ pub const first_radius = -speed
 // How far behind the ring the last of its light goes out.
 pub const afterglow = 15_000
 
+// `seconds` is how long its game takes at that speed, with the landing.
 pub type Ring { pub readonly spore: Spore, pub readonly seconds: Int }
 
 pub fn Ring.new(spore: Spore) -> Ring {
   claim result.spore == spore
 
-  // By the end of the turn, the ring and its afterglow have passed all of the grass.
+  // By the end of the game, the ring and its afterglow have passed all of the grass.
   claim every x in -pitch.apron..=pitch.length + pitch.apron {
     every y in -pitch.apron..=pitch.width + pitch.apron {
       is_behind_afterglow(result, x - spore.x, y - spore.y)
@@ -40,7 +41,7 @@ pub fn Ring.last_radius(self) -> F64 { F64(first_radius + @seconds * speed) }
 // Returns the radius at which the ring passes through a point.
 pub fn Ring.radius_at(self, place: Point) -> F64 { distance(place, @spore.place()) }
 
-// Returns how much of the turn has gone when the ring has this radius, from 0 to 1.
+// Returns how much of the game has gone when the ring has this radius, from 0 to 1.
 pub fn Ring.progress(self, radius: F64) -> F64 {
   (radius - F64(first_radius)) / F64(@seconds * speed)
 }

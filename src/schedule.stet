@@ -11,10 +11,14 @@ pub const full_time_seconds = 3
 
 pub type Spores = List<Spore> where 1 <= it.size <= max_spores
 
+// A length that's chosen for every turn. Without one, each lasts as long as its ring needs.
+pub type TurnSeconds = Int where 10 <= it <= 60, "has to be from 10 to 60"
+
 // One spore's game, and its place in the loop.
 pub type Turn {
   pub readonly number: Int,  // from 1
   pub readonly start: Int,
+  pub readonly seconds: Int,
   pub readonly loop_seconds: Int,
   pub readonly ring: Ring,
   pub readonly mushrooms: List<Mushroom>,
@@ -24,33 +28,38 @@ pub type Turn {
 
 pub type Schedule { pub readonly turns: List<Turn>, pub readonly seconds: Int }
 
-pub fn Schedule.new(spores: Spores) -> Schedule {
+pub fn Schedule.new(spores: Spores, turn_seconds: TurnSeconds? = none) -> Schedule {
   // Each spore has a turn, with the ring that it would have alone.
   claim result.turns.size == spores.size
   claim every i, turn in result.turns {
     turn.number == i + 1 and turn.ring == Ring(spores[i]) and turn.loop_seconds == result.seconds
   }
 
+  // A length that's chosen holds wherever the spore lands.
+  claim every turn in result.turns { turn.seconds == (turn_seconds else turn.ring.seconds) }
+
   // The next turn starts as one ends, and a match has three more seconds after the last.
   claim result.turns[0].start == 0
   claim every i in 1..spores.size {
-    result.turns[i].start == result.turns[i - 1].start + result.turns[i - 1].ring.seconds
+    result.turns[i].start == result.turns[i - 1].start + result.turns[i - 1].seconds
   }
 
   claim result.seconds
-      - (result.turns[spores.size - 1].start + result.turns[spores.size - 1].ring.seconds)
+      - (result.turns[spores.size - 1].start + result.turns[spores.size - 1].seconds)
     == if spores.size == 1 { 0 } else { 3 }
 
   // No two turns overlap, so only one ring is ever growing.
   claim every i, turn in result.turns {
-    every later in result.turns[i + 1..] { turn.start + turn.ring.seconds <= later.start }
+    every later in result.turns[i + 1..] { turn.start + turn.seconds <= later.start }
   }
 
   rings = spores.map(spore => Ring(spore))
-  seconds = rings.sum(ring => ring.seconds) + if rings.size > 1 { full_time_seconds } else { 0 }
+  lengths: List<Int> = rings.map(ring => turn_seconds else ring.seconds)
+  seconds = lengths.sum() + if rings.size > 1 { full_time_seconds } else { 0 }
   turns = List.filled_by(rings.size, i => Turn {
     number: i + 1,
-    start: rings[..i].sum(ring => ring.seconds),
+    start: lengths[..i].sum(),
+    seconds: lengths[i],
     loop_seconds: seconds,
     ring: rings[i],
     mushrooms: teams.line_up(rings[i]),
@@ -59,13 +68,21 @@ pub fn Schedule.new(spores: Spores) -> Schedule {
   Schedule { turns, seconds }
 }
 
-pub fn Turn.end(self) -> Int { @start + @ring.seconds }
+pub fn Turn.end(self) -> Int { @start + @seconds }
 
 // Whether this is its window's only turn, which then has no scoreboard, football or full time.
-pub fn Turn.is_alone(self) -> Bool { @loop_seconds == @ring.seconds }
+pub fn Turn.is_alone(self) -> Bool { @loop_seconds == @seconds }
+
+// Returns how long the ring takes to reach its last radius, once the spore has landed. It hurries
+// if the turn is too short for it, and otherwise the turn rests for any time that's left.
+pub fn Turn.growing_seconds(self) -> Int { min(@seconds, @ring.seconds) - 1 }
 
 // Returns when this turn's ring has a radius.
 pub fn Turn.time_at(self, radius: F64) -> F64 {
+  if radius > 0 and @seconds < @ring.seconds {
+    return F64(@start + 1) + radius / @ring.last_radius() * F64(@growing_seconds())
+  }
+
   F64(@start) + (radius - F64(first_radius)) / F64(speed)
 }
 

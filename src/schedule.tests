@@ -1,6 +1,6 @@
 // Plays matches, and compares each turn with its spore's window alone, which other files test.
 import ./model { Place, apart }
-import ./player { Track, attribute, of_class, track }
+import ./player { Track, attribute, of_class, track, tracks }
 import ./scene { Scene, Shape }
 import ./window
 
@@ -75,7 +75,9 @@ test "that holds all through a match of nine" {
 
 test "no ring but its own is on the grass in a turn, and none as the next spore wakes" {
   spores = model.nine_spores()
-  (picture, starts) = (Scene(window.draw(spores, 1)), model.starts(spores))
+  turn_seconds: TurnSeconds? = each(none, 10, 21, 60)
+  picture = Scene(window.draw(spores, 1, turn_seconds))
+  starts = model.starts(spores, turn_seconds)
   for i, spore in spores {
     expect rings_on_grass(picture, starts[i]).is_empty()
     expect rings_on_grass(picture, starts[i + 1] - 0.001).is_empty()
@@ -139,4 +141,44 @@ test "each turn's trails follow its own ring" {
       }
     }
   }
+}
+
+test "in a turn of any length, the spore lands in a second, and then all of the play has one pace" (
+  spore: Spore,
+  turn_seconds: TurnSeconds,
+) {
+  (found, usual) = (play(window.draw([spore], 1, turn_seconds)), play(window.draw([spore], 1)))
+  haste = model.haste(spore, turn_seconds)
+  expect found.size == usual.size
+  for i, same in usual {
+    expected = keyframes(same).map(((time, value)) => (min(time, 1 + (time - 1) / haste), value))
+    expect_same(keyframes(found[i]), expected)
+  }
+}
+
+// Returns all the tracks of one spore's window, but for the goals' glow and the mushrooms' gait.
+fn play(picture: Str) -> List<Track> {
+  picture.lines()
+    .filter(line => not line.contains("-goal\""))
+    .flat_map(line => tracks(line))
+    .filter(found => found.transform != "rotate")
+}
+
+test "a chosen length changes nothing in a window but its times" (
+  spores: Spores,
+  seed: Int,
+  turn_seconds: TurnSeconds,
+) {
+  set_time_limit(120s)
+  expect untimed(window.draw(spores, seed, turn_seconds)) == untimed(window.draw(spores, seed))
+}
+
+fn untimed(picture: Str) -> List<Text> {
+  var parts = List<Text>(), is_time = false
+  for part in picture.split('"') {
+    if not is_time { parts.push(part) }
+    is_time = part is " keyTimes=" | " dur="
+  }
+
+  parts
 }

@@ -8,15 +8,15 @@ import ./mushrooms
 import ./palette { lead }
 import ./pitch
 import ./ring
-import ./schedule { Schedule, Spores, Turn }
+import ./schedule { Schedule, Spores, Turn, TurnSeconds }
 import ./scoreboard
 import ./svg
 import ./traces
 
-// The seed cuts and colors the glass. With no clock or chance to consult, the same spores and seed
-// always give the same window.
-pub fn draw(spores: Spores, seed: Int) -> Text uses nothing {
-  plan = Schedule(spores)
+// The seed cuts and colors the glass. With no clock or chance to consult, the same arguments always
+// give the same window.
+pub fn draw(spores: Spores, seed: Int, turn_seconds: TurnSeconds? = none) -> Text uses nothing {
+  plan = Schedule(spores, turn_seconds)
   turns = plan.turns
   trimmings = if turns.size > 1 { "{full_time.draw(plan)}\n{scoreboard.draw(plan)}\n" } else { "" }
   (width, height) = (F64(pitch.length) + 2 * margin, F64(pitch.width) + 2 * margin)

@@ -158,6 +158,17 @@ test "a match is one sound loop too" (spores: Spores, seed: Int) {
   expect_links_to_lead_somewhere(picture)
 }
 
+test "so is a window whose turns have a chosen length" (
+  spores: Spores,
+  seed: Int,
+  turn_seconds: TurnSeconds,
+) {
+  set_time_limit(120s)
+  picture = draw(spores, seed, turn_seconds)
+  expect_to_loop_together(picture, model.loop_seconds(spores, turn_seconds))
+  expect_to_end_as_it_began(picture)
+}
+
 test "the description lists every spore" {
   (first, second) = (Spore { x: 20_000, y: 10_500 }, Spore { x: 1, y: 34_000 })
   expect draw([first], 1).contains("pitch, from a spore at 20,10.5.</desc>")
