@@ -1,5 +1,5 @@
 // Decides who scores, and draws the nets and their glow.
-import ./animation { key, tween }
+import ./animation { cue, key }
 import ./border
 import ./geometry { Point, bearing, point }
 import ./palette { lead }
@@ -8,6 +8,9 @@ import ./ring { Ring }
 import ./schedule { Schedule, Turn }
 import ./svg
 import ./teams { Mushroom, Team }
+
+// A glow fades for this long at the end of its turn, whatever the pace of play.
+const fade_seconds: F64 = 7.0 / 6
 
 // A goal as it's lit: when that is, by the ring's radius and in the loop, and its halves' colors.
 pub data Goal { end: End, radius: F64, time: F64, upper: Team, lower: Team }
@@ -146,13 +149,10 @@ fn football(turn: Turn, end: End) -> Text {
 }
 
 fn while_glowing(turn: Turn, goal: Goal) -> Text {
-  last = turn.ring.last_radius()
-  tween(turn, "opacity", [
-    key(goal.radius, "0"),
-    key(goal.radius + 900, "1"),
-    key(last - 7000, "1"),
-    key(last, "0"),
-  ])
+  rise = animation.cues(turn, [key(goal.radius, "0"), key(goal.radius + 900, "1")])
+  over = F64(turn.end())
+  fade = [cue(over - fade_seconds, "1"), cue(over, "0")]
+  animation.tween_loop(turn.loop_seconds, "opacity", rise + fade)
 }
 
 // A blaze is the lower half of a glowing goal. Amber's is a pool of light, rays over the pitch, and

@@ -2,7 +2,7 @@ import colors
 import ./model { Place }
 import ./player { of_class, track }
 import ./scene { Bounds, Scene }
-import ./schedule { Spores }
+import ./schedule { Spores, TurnSeconds }
 import ./spore { Spore }
 import ./teams { Team }
 import ./window
@@ -12,10 +12,10 @@ fn glow_of(spore: Spore, end: End) -> Text {
 }
 
 // Returns how many seconds the ring takes to get between an end's posts.
-fn time_of_goal(spore: Spore, end: End) -> F64 {
+fn time_of_goal(spore: Spore, end: End, turn_seconds: TurnSeconds? = none) -> F64 {
   along = if end is :left { spore.x } else { 105_000 - spore.x }
   across = max((spore.y - 34_000).abs() - 3660, 0)
-  1 + F64(along).hypot(F64(across)) / 6000
+  1 + F64(along).hypot(F64(across)) / 6000 / model.haste(spore, turn_seconds)
 }
 
 test "a goal is dark until the ring gets between its posts, and then glows" (
@@ -32,6 +32,31 @@ test "a goal is dark until the ring gets between its posts, and then glows" (
   expect opacity.at((scored + 0.2) / opacity.seconds) == [1.0]
   expect opacity.at((scored + 1) / opacity.seconds) == [1.0]
   expect opacity.at(1 - 1.5 / opacity.seconds) == [1.0]
+}
+
+fn expect_to_glow_until_the_turn_ends(spore: Spore, end: End, turn_seconds: TurnSeconds) {
+  (scored, over) = (time_of_goal(spore, end, turn_seconds), F64(turn_seconds))
+  glow = of_class(window.draw([spore], 1, turn_seconds), "{end.name}-goal")[0]
+  opacity = track(glow, "opacity")
+  expect opacity.at((scored - 1e-6) / over) == [0.0] and opacity.at((scored + 1e-6) / over)[0] > 0
+  for seconds in [scored + 0.2, (scored + over - 1) / 2, over - 1.2] {
+    expect opacity.at(seconds / over) == [1.0]
+  }
+
+  expect opacity.at(1 - 1.1 / over)[0] < 1 and 0 < opacity.at(1 - 0.01 / over)[0] < 0.01
+}
+
+test "in a turn of any length, it glows until the last second or so" (
+  spore: Spore,
+  end: End,
+  turn_seconds: TurnSeconds,
+) {
+  expect_to_glow_until_the_turn_ends(spore, end, turn_seconds)
+}
+
+test "that holds for the latest goals, in the shortest turn and the longest" {
+  spore = Spore { x: 0, y: each(0, 30_340, 34_000) }
+  expect_to_glow_until_the_turn_ends(spore, :right, each(10, 60))
 }
 
 test "a goal glows in the colors of whoever is first between its posts" (spore: Spore, end: End) {
@@ -137,8 +162,9 @@ test "as painted, a ruby glow mixes no red into the grass, and is paler than a r
   }
 }
 
-fn expect_a_football_for_each_goal_that_counts(spores: Spores) {
-  (picture, starts) = (Scene(window.draw(spores, 1)), model.starts(spores))
+fn expect_a_football_for_each_goal_that_counts(spores: Spores, turn_seconds: TurnSeconds? = none) {
+  picture = Scene(window.draw(spores, 1, turn_seconds))
+  starts = model.starts(spores, turn_seconds)
   pieces = picture.named("football")
   for end in End.all {
     net = net_of(end, 30_340, 37_660)
@@ -153,7 +179,7 @@ fn expect_a_football_for_each_goal_that_counts(spores: Spores) {
 
     for i, spore in spores {
       counts = spores.size > 1 and model.ends_that_count(spore).has(end.name)
-      (scored, over) = (starts[i] + time_of_goal(spore, end), starts[i + 1])
+      (scored, over) = (starts[i] + time_of_goal(spore, end, turn_seconds), starts[i + 1])
 
       // Times are written to within a microsecond, so the turn before has faded by then.
       for seconds in [starts[i] + 1e-6, scored - 0.001, scored + 0.05, scored + 1, over - 0.5] {
@@ -177,6 +203,11 @@ test "that holds when both goals count, and for nine spores" {
   expect_a_football_for_each_goal_that_counts(model.nine_spores())
 }
 
-test "a window of one spore has no football" (spore: Spore) {
+test "that holds in turns that hurry, and in turns that rest" {
+  expect_a_football_for_each_goal_that_counts(model.nine_spores(), each(10, 21, 60))
+}
+
+test "a window of one spore has no football" (spore: Spore, turn_seconds: TurnSeconds) {
+  expect of_class(window.draw([spore], 1, turn_seconds), "football").is_empty()
   expect of_class(window.draw([spore], 1), "football").is_empty()
 }

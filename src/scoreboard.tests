@@ -2,7 +2,7 @@
 import ./model
 import ./report
 import ./scene { Bounds, Scene, Shape }
-import ./schedule { Spores }
+import ./schedule { Spores, TurnSeconds }
 import ./sheets
 import ./spore { Spore }
 import ./window
@@ -169,7 +169,9 @@ test "a window of one spore has no scoreboard" (spore: Spore) {
 
 test "there's a row of lamps, one for each spore, and only this turn's is lit" {
   spores: Spores = copy model.nine_spores()[..each(2, 3, 9)]
-  (picture, starts) = (Scene(window.draw(spores, 1)), model.starts(spores))
+  turn_seconds: TurnSeconds? = each(none, 10, 60)
+  picture = Scene(window.draw(spores, 1, turn_seconds))
+  starts = model.starts(spores, turn_seconds)
   lights = picture.named("lamp").filter(shape => shape.get("fill", 0) == "#fffbe0")
   expect lights.size == spores.size
   for i in 1..lights.size {

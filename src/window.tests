@@ -169,6 +169,10 @@ test "so is a window whose turns have a chosen length" (
   expect_to_end_as_it_began(picture)
 }
 
+test "choosing the length that a turn has anyway changes nothing" (spore: Spore, seed: Int) {
+  expect draw([spore, spore], seed, Ring(spore).seconds) == draw([spore, spore], seed)
+}
+
 test "the description lists every spore" {
   (first, second) = (Spore { x: 20_000, y: 10_500 }, Spore { x: 1, y: 34_000 })
   expect draw([first], 1).contains("pitch, from a spore at 20,10.5.</desc>")
