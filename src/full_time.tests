@@ -1,7 +1,7 @@
 import ./model
 import ./report
 import ./scene { Scene, Shape }
-import ./schedule { Spores }
+import ./schedule { Spores, TurnSeconds }
 import ./spore { Spore }
 import ./window
 
@@ -10,8 +10,8 @@ fn is_jewel(shape: Shape) -> Bool {
   not shape.is_named("pane") and (shape.get("fill", 0) else "") is "#9c0a2c" | "#d47400"
 }
 
-fn expect_jewels_to_shine_for_the_winner(spores: Spores) {
-  picture = Scene(window.draw(spores, 1))
+fn expect_jewels_to_shine_for_the_winner(spores: Spores, turn_seconds: TurnSeconds? = none) {
+  picture = Scene(window.draw(spores, 1, turn_seconds))
   shine = picture.named("full-time")
 
   // Each jewel is covered by a shining one.
@@ -22,13 +22,13 @@ fn expect_jewels_to_shine_for_the_winner(spores: Spores) {
   first = picture.shapes.find_where(shape => shape.is_named("full-time")) else panic("no shine")
   expect picture.shapes[first..].all(shape => not is_jewel(shape))
 
-  verdict = report.write(spores)
+  verdict = report.write(spores, turn_seconds)
   for team in Team.all {
     expect shine.any(shape => picture.team_of(shape, "fill") == team)
       == (verdict.contains("\n{team.name} wins ") or verdict.contains("\ndraw "))
   }
 
-  whistle = model.starts(spores)[spores.size]
+  whistle = model.starts(spores, turn_seconds)[spores.size]
   for shape in shine {
     expect [0.0, whistle / 2, whistle - 1e-6].all(seconds => shape.strength("fill", seconds) == 0)
     expect [0.21, 1.99].all(seconds => shape.strength("fill", whistle + seconds) == 1)
@@ -47,6 +47,10 @@ test "at full time every jewel shines, in the color that the report says won" (
 test "that holds for a win by either color, and for a draw" {
   (ruby, amber) = (Spore { x: 90_000, y: 20_000 }, Spore { x: 20_000, y: 10_000 })
   expect_jewels_to_shine_for_the_winner([each(ruby, amber), each(ruby, amber)])
+}
+
+test "that holds after a turn that hurries, and after one that rests" {
+  expect_jewels_to_shine_for_the_winner(copy model.nine_spores()[..2], each(10, 60))
 }
 
 test "a window of one spore has no full time" (spore: Spore) {

@@ -1,12 +1,12 @@
 // Tells a match in words.
 import ./goals { Goal }
-import ./ring { first_radius, speed }
-import ./schedule { Schedule, Spores, Turn }
+import ./ring { speed }
+import ./schedule { Schedule, Spores, Turn, TurnSeconds }
 import ./score { Score }
 import ./teams { Team }
 
-pub fn write(spores: Spores) -> Text uses nothing {
-  plan = Schedule(spores)
+pub fn write(spores: Spores, turn_seconds: TurnSeconds? = none) -> Text uses nothing {
+  plan = Schedule(spores, turn_seconds)
   var lines = "", counted = List<Goal>()
   for turn in plan.turns {
     lines.add("spore {turn.number} at {turn.ring.spore}\n")
@@ -22,11 +22,13 @@ pub fn write(spores: Spores) -> Text uses nothing {
   lines + "{verdict} {final}, loop {plan.seconds} s\n"
 }
 
-// Rounds to the nearest hundredth of a second, with halves up. It counts in millimeters of the
-// ring's growth, where a half is a whole number, since `goal.time` can fall just short of one.
+// Rounds to the nearest hundredth of a second, with halves up. `goal.time` can fall just short of a
+// half, so this counts in ticks, of which a half is a whole number at any pace.
 fn time_of(turn: Turn, goal: Goal) -> Text {
-  radius = goal.radius.floor().to_int() else panic("a goal is on the pitch")
-  grown = turn.start * speed + radius - first_radius
-  hundredths = (100 * grown + speed / 2) / speed
+  ticks_per_second = (turn.ring.seconds - 1) * speed
+  since_landing = (goal.radius * F64(turn.growing_seconds())).floor().to_int()
+    else panic("a goal is on the pitch")
+  ticks = (turn.start + 1) * ticks_per_second + since_landing
+  hundredths = (100 * ticks + ticks_per_second / 2) / ticks_per_second
   "{hundredths / 100}.{(hundredths % 100).zero_pad(2)}"
 }

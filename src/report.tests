@@ -4,11 +4,13 @@ import ./spore { Spore }
 
 // Works the report out from the ticket's words, in whole numbers. The colors are those that each
 // goal glows in when its spore plays alone.
-fn plain_report(spores: Spores) -> Text {
-  starts = model.starts(spores)
+fn plain_report(spores: Spores, turn_seconds: TurnSeconds? = none) -> Text {
+  starts = model.starts(spores, turn_seconds)
   var lines = "", ruby = 0, amber = 0
   for i, spore in spores {
     lines.add("spore {i + 1} at {spore}\n")
+    usual = model.usual_seconds(spore).to_int() else panic("it's a whole number")
+    (needed, given) = (usual - 1, min(usual, turn_seconds else usual) - 1)
     alone = goals.draw(Schedule([spore]).turns)
     for end in model.ends_that_count(spore) {
       glow = of_class(alone, "{end}-goal")[0]
@@ -16,16 +18,17 @@ fn plain_report(spores: Spores) -> Text {
       if colors.has("ruby") { ruby += 1 }
       if colors.has("amber") { amber += 1 }
 
-      // The ring grows by 60 mm in a hundredth of a second.
+      // The ring grows by 60 mm in a hundredth of a second, times `needed` over `given`.
+      squared_gap = model.squared_gap(spore, end) * given.pow(2)
       var hundredths = 0
-      while (60 * hundredths + 30).pow(2) <= model.squared_gap(spore, end) { hundredths += 1 }
+      while ((60 * hundredths + 30) * needed).pow(2) <= squared_gap { hundredths += 1 }
       time = (starts[i] + 1 + F64(hundredths) / 100).to_fixed(2)
       lines.add("{time} s: {colors.join(" and ")} in the {end} goal, {ruby}-{amber}\n")
     }
   }
 
   verdict = if ruby == amber { "draw" } else if ruby > amber { "ruby wins" } else { "amber wins" }
-  lines + "{verdict} {ruby}-{amber}, loop {model.loop_seconds(spores)} s\n"
+  lines + "{verdict} {ruby}-{amber}, loop {model.loop_seconds(spores, turn_seconds)} s\n"
 }
 
 test "the report agrees with a plain model" (spores: Spores) {
@@ -38,6 +41,11 @@ test "that holds for spores on the markings, or a millimeter off them" {
   for spores in model.awkward_spores().chunks(9) {
     expect write(copy spores) == plain_report(copy spores)
   }
+}
+
+test "that holds for turns of any length" (spores: Spores, turn_seconds: TurnSeconds) {
+  set_time_limit(120s)
+  expect write(spores, turn_seconds) == plain_report(spores, turn_seconds)
 }
 
 test "every half of a hundredth rounds up, and a millimeter less rounds down" {
@@ -54,4 +62,10 @@ test "every half of a hundredth rounds up, and a millimeter less rounds down" {
 test "a half rounds up on the way to a post too" {
   // The post is 18 mm along and 24 across, and so 30 away.
   expect write([Spore { x: 104_982, y: 30_316 }]).lines()[1].starts_with("1.01 s")
+}
+
+test "a hurried goal's time is rounded as exactly, even where a half falls between millimeters" {
+  (x, y, time) =
+    each((220, 34_000, "1.02"), (219, 34_000, "1.01"), (76, 30_329, "1.01"), (76, 30_330, "1.00"))
+  expect write([Spore { x, y }], 10).lines()[1].starts_with("{time} s")
 }

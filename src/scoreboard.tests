@@ -68,22 +68,25 @@ fn scores_at(numbers: [Shape], seconds: F64) -> List<(Text, F64)> {
 }
 
 // Returns the exact time of each goal that counts, and the score that the report gives after it.
-fn reported(spores: Spores) -> List<(F64, Text)> {
+fn reported(spores: Spores, turn_seconds: TurnSeconds?) -> List<(F64, Text)> {
   var times = List<F64>()
   for i, spore in spores {
+    landing = model.starts(spores, turn_seconds)[i] + 1
+    pace = 6000 * model.haste(spore, turn_seconds)
     for end in model.ends_that_count(spore) {
-      times.push(model.starts(spores)[i] + 1 + F64(model.squared_gap(spore, end)).sqrt() / 6000)
+      times.push(landing + F64(model.squared_gap(spore, end)).sqrt() / pace)
     }
   }
 
-  lines = report.write(spores).lines().filter_map(line => "{try line.cut_text("goal, ").1}")
+  lines =
+    report.write(spores, turn_seconds).lines().filter_map(line => "{try line.cut_text("goal, ").1}")
   expect lines.size == times.size
   List.filled_by(times.size, i => (times[i], lines[i]))
 }
 
-fn expect_to_follow_the_report(spores: Spores) {
-  numbers = Scene(window.draw(spores, 1)).named("score")
-  (goals_so_far, end) = (reported(spores), model.loop_seconds(spores))
+fn expect_to_follow_the_report(spores: Spores, turn_seconds: TurnSeconds? = none) {
+  numbers = Scene(window.draw(spores, 1, turn_seconds)).named("score")
+  (goals_so_far, end) = (reported(spores, turn_seconds), model.loop_seconds(spores, turn_seconds))
   var moments = List.filled_by(20, i => (end - 1) * (F64(i) + 0.382) / 20) + [0.0, end - 1.001]
   for (time, _) in goals_so_far { moments += [time - 1e-6, time + 1e-6] }
   for seconds in moments {
@@ -117,6 +120,11 @@ test "that holds for ties, for a goal as the spore lands, and for every score up
       [Spore { x: 0, y: 34_000 }] + List.filled(8, kickoff),
     )
   )
+}
+
+test "that holds in turns that hurry, and in turns that rest" {
+  set_time_limit(120s)
+  expect_to_follow_the_report(model.nine_spores(), each(10, 21, 60))
 }
 
 test "each number is on its team's glass, and is 20 pixels tall in a window of 800" {
