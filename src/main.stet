@@ -1,24 +1,29 @@
 import cli
 import io
 import ./report
-import ./schedule { Spores, max_spores }
+import ./schedule { Spores, TurnSeconds, max_spores }
 import ./spore { Spore }
 import ./window
 
 // Writes a looping SVG of a stained glass pitch, where a fairy ring's mushrooms play a match.
 data Options {
-  seed: Int = 1,   // chooses where the spores land, and how the glass is cut
-  turns: Turns?,   // play this many spores in turn, from 1 to 9 (by default, those placed, or 1)
+  seed: Int = 1,  // chooses where the spores land, and how the glass is cut
+  turns: Turns?,  // play this many spores in turn, from 1 to 9 (by default, those placed, or 1)
+  seconds: TurnSeconds?,  // make every turn last this many seconds, from 10 to 60
   placed: Placed,  // place the next spore yourself, in meters from the top left corner
   out: cli.File?,  // save the window here instead of printing it
-  report: Bool,    // print the goals and the score instead of the window
+  report: Bool,  // print the goals and the score instead of the window
 } where placed.size <= (turns else max_spores), "--spore is given more times than --match allows"
 
 type Turns = Int where 1 <= it <= max_spores, "has to be from 1 to 9"
 type Placed = List<Spore> where it.size <= max_spores, "can't be given more than 9 times"
 
 Options is cli.Cli {
-  seed as "-s --seed N", turns as "--match N", placed as "--spore X,Y", out as "-o --out FILE"
+  seed as "-s --seed N",
+  turns as "--match N",
+  seconds as "--turn S",
+  placed as "--spore X,Y",
+  out as "-o --out FILE"
 }
 
 // A placed spore takes the place of the seed's, so it doesn't change those that come after it.
@@ -38,9 +43,9 @@ fn main() -> u8 {
 fn write(options: Options) {
   spores = options.spores()
   if options.out is not none or not options.report {
-    picture = window.draw(spores, options.seed)
+    picture = window.draw(spores, options.seed, options.seconds)
     io.save_or_print(options.out?.path(), add => add(picture))
   }
 
-  if options.report { io.write_stdout(report.write(spores)) }
+  if options.report { io.write_stdout(report.write(spores, options.seconds)) }
 }

@@ -218,3 +218,100 @@ test "there's no report if saving fails or an option is wrong" with scenarios {
     expect refused.exit_code == exit_code and refused.stdout == "" and refused.stderr.contains(word)
   })
 }
+
+test "with --turn, one spore loops in just that time" with scenarios {
+  expect_report(
+    "--seed 12 --turn 30",
+    """
+      spore 1 at 32.384,55.146
+      7.13 s: ruby in the left goal, 1-0
+      ruby wins 1-0, loop 30 s
+      """,
+  )
+}
+
+test "with --turn, a match has that time for each spore, and then full time" with scenarios {
+  expect_report(
+    "--spore 20,10 --spore 90,20 --spore 30,60 --turn 25",
+    """
+      spore 1 at 20,10
+      5.75 s: amber in the left goal, 0-1
+      spore 2 at 90,20
+      29.04 s: ruby in the right goal, 1-1
+      spore 3 at 30,60
+      57.23 s: ruby in the left goal, 2-1
+      ruby wins 2-1, loop 78 s
+      """,
+  )
+}
+
+test "goals that tie still both count, in a turn that rests and in one that just fits"
+    with scenarios {
+  expect_report(
+    "--spore 52.5,34 --spore 52.5,10 --turn 18",
+    """
+      spore 1 at 52.5,34
+      9.75 s: ruby and amber in the left goal, 1-1
+      9.75 s: ruby and amber in the right goal, 2-2
+      spore 2 at 52.5,10
+      28.38 s: amber in the left goal, 2-3
+      28.38 s: ruby in the right goal, 3-3
+      draw 3-3, loop 39 s
+      """,
+  )
+}
+
+test "with --turn, the window that's saved has the report's loop" with scenarios {
+  arguments = "--spore 105,68 --spore 0.03,34 --turn 60"
+  lines = """
+    spore 1 at 105,68
+    6.06 s: amber in the right goal, 0-1
+    spore 2 at 0.03,34
+    61.01 s: ruby and amber in the left goal, 1-2
+    amber wins 1-2, loop 123 s
+    """
+  with_tool(() => {
+    expect run_command("{arguments} --report --out slot.svg")
+      == CommandResult { stdout: "{lines}\n" }
+    picture = run_command(arguments).stdout
+    expect read_file("slot.svg") == picture and attribute(picture, "dur") == "123s"
+  })
+}
+
+test "with --turn, the seed still drops the spores that aren't placed" with scenarios {
+  expect_report(
+    "--seed 3 --match 3 --spore 11,34 --turn 26",
+    """
+      spore 1 at 11,34
+      2.83 s: ruby and amber in the left goal, 1-1
+      spore 2 at 1.174,47.221
+      28.61 s: ruby in the left goal, 2-1
+      spore 3 at 14.33,66.048
+      58.30 s: ruby in the left goal, 3-1
+      ruby wins 3-1, loop 81 s
+      """,
+  )
+}
+
+// These games have 25 and 15 seconds of play, and their goals are 30.34 and 52.5 meters away.
+test "a game that's too long for its turn is sped up, and its goals come sooner" with scenarios {
+  expect_report(
+    "--spore 0,0 --spore 52.5,34 --turn 10",
+    """
+      spore 1 at 0,0
+      2.82 s: amber in the left goal, 0-1
+      spore 2 at 52.5,34
+      16.25 s: ruby and amber in the left goal, 1-2
+      16.25 s: ruby and amber in the right goal, 2-3
+      amber wins 2-3, loop 23 s
+      """,
+  )
+}
+
+test "--turn takes only a whole number from 10 to 60" with scenarios {
+  seconds = each("9", "61", "30.5", "0", "-30", "30s", "ten", "99999999999999999999", "")
+  with_tool(() => {
+    refused = run_command("--turn {seconds} --report")
+    expect refused.exit_code == 2 and refused.stdout == "" and refused.stderr.contains("--turn")
+  })
+}
