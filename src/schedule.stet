@@ -26,6 +26,9 @@ pub type Turn {
   // Each run has one mushroom, and there are no others.
   claim identical(@mushrooms.map(mushroom => mushroom.run), runs.find(@ring))
 
+  // These limit how far a time can be off by rounding.
+  claim 0 <= @start <= 60 * max_spores and 10 <= @seconds <= 60 and 10 <= @ring.seconds <= 60
+
 pub type Schedule { pub readonly turns: List<Turn>, pub readonly seconds: Int }
 
 pub fn Schedule.new(spores: Spores, turn_seconds: TurnSeconds? = none) -> Schedule {
@@ -79,6 +82,20 @@ pub fn Turn.growing_seconds(self) -> Int { min(@seconds, @ring.seconds) - 1 }
 
 // Returns when this turn's ring has a radius.
 pub fn Turn.time_at(self, radius: F64) -> F64 {
+  // The spore lands after a second, whatever the turn's length.
+  claim if radius == 0 { (result - F64(@start + 1)).abs() <= 1e-9 }
+
+  // No game spills into another turn, and none falls a nanosecond behind 6 meters a second.
+  claim if -6000 <= radius <= @ring.last_radius() {
+    F64(@start) - 1e-9 <= result <= F64(@start + @seconds) + 1e-9
+      and result <= F64(@start + 1) + radius / 6000 + 1e-9
+  }
+
+  // With time to spare, it's no faster either.
+  claim if @seconds >= @ring.seconds and -6000 <= radius <= @ring.last_radius() {
+    result >= F64(@start + 1) + radius / 6000 - 1e-9
+  }
+
   if radius > 0 and @seconds < @ring.seconds {
     return F64(@start + 1) + radius / @ring.last_radius() * F64(@growing_seconds())
   }
