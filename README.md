@@ -35,6 +35,20 @@ with three seconds of full time, when the border's jewels shine for the winner.
     24.83 s: ruby and amber in the left goal, 1-2
     amber wins 1-2, loop 47 s
 
+## Turns of a fixed length
+
+A turn lasts from 16 to 26 seconds, depending on where its spore lands. `--turn S` makes every turn
+last exactly S seconds, a whole number from 10 to 60. One spore then loops in S seconds, and a match
+in S for each spore plus its three of full time:
+
+    ./touchline --seed 12 --turn 30 > slide.svg      # loops in 30 seconds
+    ./touchline --match 3 --turn 19 > minute.svg     # loops in 60
+
+The spore still takes a second to land. A turn with time to spare plays at the usual pace and then
+rests, with its goals glowing. A game that's too long for its turn is sped up evenly to fit, so
+choose 26 or more to be sure of the usual pace. The spores, the glass, the goals and the winner stay
+the same, and `--report` gives the new times.
+
 ## What's proved, and what's only tested
 
 Proved, for every spore and in every turn:
@@ -44,9 +58,12 @@ Proved, for every spore and in every turn:
   whenever the ring passes through a place on the stroke, one of them is under way, give or take
   0.81 mm of the ring's growth. The exception is a circle whose center is the spore. That a crossing
   has a mushroom of its own, and only one, is only tested.
-- A turn is long enough for the ring and its 15 meters of afterglow to pass all of the grass.
-- Each turn lasts as long as its spore's loop alone, and starts as the one before ends, so no two
-  overlap. A match of two or more has three seconds after the last.
+- The ring and its 15 meters of afterglow pass all of the grass within the turn, however short. The
+  spore lands after a second, and the ring never falls behind 6 meters a second. With time to spare,
+  it keeps just that pace. These times hold to a nanosecond. That a hurried ring's pace is even is
+  only tested.
+- Each turn lasts the seconds that were chosen, or else as long as its spore's loop alone. It starts
+  as the one before ends, so no two overlap. A match of two or more has three seconds after the last.
 - A goal's scorer is a mushroom whose run lies between that goal's posts, and no other such run
   starts sooner. Sharing a tie, and the glow itself, are only tested.
 - A turn has one goal that counts, or the left and then the right. No mushroom gets between either
@@ -63,9 +80,9 @@ The proofs stop at the numbers. Writing those as an SVG is only tested: rounding
 keyframes in order on the loop's clock, and painting each thing where its numbers say. So is the fact
 that the strokes in pitch.stet make a football pitch.
 
-The compiler checks that a window depends on nothing but its spores and seed. Each run checks that
-every event falls inside its turn, that each goal has a scorer, that the scoreboard's goals are in
-order, and that no mushroom's path is halved 50 times over.
+The compiler checks that a window depends on nothing but its spores, its seed and `--turn`. Each run
+checks that every event of the play falls inside its turn, that each goal has a scorer, that the
+scoreboard's goals are in order, and that no mushroom's path is halved 50 times over.
 
 Tested by playing the finished SVG, and comparing it with a separate model of the pitch. The player
 follows every group, `use` and transform, and refuses markup that it doesn't know.
@@ -82,6 +99,8 @@ follows every group, `use` and transform, and refuses markup that it doesn't kno
 - The scoreboard, read by the shapes of its numerals, agrees with the report a microsecond to each
   side of every goal, and keeps clear of the mushrooms. The lamps, footballs and jewels show when
   they should.
+- `--turn` changes nothing in a window but its times, so the spores, the glass, the goals and the
+  winner are the same. Each goal glows until the turn's last second or so.
 - The loop ends as it began, and repeats for ever.
 
 Also tested: a first touch brings a ruby and an amber, colors pass on as NOTES.md says, and the report
@@ -89,7 +108,8 @@ matches a plain model that works in whole numbers. Most tests use generated spor
 crossings, colors, goals and the report also use spores that lie on or just beside the markings.
 
 If Chromium is installed, test/browser.py plays one window in it, test/match.py plays a match of
-nine, and test/pixels.py checks the pixels of one frame. No other browser has been tried.
+nine with the usual, the shortest and the longest turns, and test/pixels.py checks the pixels of one
+frame. No other browser has been tried.
 
 ## Where things are
 
