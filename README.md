@@ -52,37 +52,35 @@ the same, and `--report` gives the new times.
 ## What's proved, and what's only tested
 
 Proved, for every spore and in every turn:
-- **Every mushroom is on both ring and chalk at every moment.** It's within 0.83 mm of each, at its
-  keyframes and all through the straight steps between them.
-- **No chalk goes without a mushroom.** Each stroke has one or two that run it from end to end, and
-  whenever the ring passes through a place on the stroke, one of them is under way, give or take
-  0.81 mm of the ring's growth. The exception is a circle whose center is the spore. That a crossing
-  has a mushroom of its own, and only one, is only tested.
-- The ring and its 15 meters of afterglow pass all of the grass within the turn, however short. The
-  spore lands after a second, and the ring never falls behind 6 meters a second. With time to spare,
-  it keeps just that pace. These times hold to a nanosecond. That a hurried ring's pace is even is
-  only tested.
+- **Every mushroom is on both ring and chalk at every moment,** within 0.83 mm of each. Staying on
+  the ring depends on the ring's widening evenly. In a game that `--turn` speeds up, that even pace
+  is only tested.
+- **No chalk goes without a mushroom.** Whenever the ring crosses a stretch of chalk, a mushroom is
+  running along that stretch, give or take 0.81 mm of the ring's growth. The exception is a circle
+  whose center is the spore. That each crossing has exactly one mushroom is only tested.
 - Each turn lasts the seconds that were chosen, or else as long as its spore's loop alone. It starts
   as the one before ends, so no two overlap. A match of two or more has three seconds after the last.
-- A goal's scorer is a mushroom whose run lies between that goal's posts, and no other such run
-  starts sooner. Sharing a tie, and the glow itself, are only tested.
-- A turn has one goal that counts, or the left and then the right. No mushroom gets between either
-  pair of posts at a smaller radius of the ring, and a goal that's reached at the same radius counts
-  too. Turning that radius into a time, and which colors light the goal, are only tested.
-- The scoreboard's scores follow one another from the loop's start to its end. Each has a point for
-  each color of just those goals whose time has come. That it's given every turn's goals, and that
-  the report agrees, are only tested.
-- The function that picks colors makes the second mushroom from a first touch the rival of the first,
-  and gives the first to leave a corner the color of the one that arrived. That it's shown all the
-  arrivals, and the rules for other junctions, are only tested.
+- The ring and its afterglow clear the grass within the turn, however short.
+- The spore lands after a second, and the ring never falls behind 6 meters a second. Unless the game
+  is sped up, it keeps just that pace.
+- Each goal is lit by the first mushroom to get between its posts. Only the goal that's lit first in
+  a turn counts, or both if they tie. Here "first" means when the ring is smallest. A goal's time in
+  seconds, and which colors get its points, are only tested.
+- The scoreboard always has a score, with a point for each color of each goal so far. That it's given
+  every turn's goals, and who is named the winner, are only tested.
+- The first two mushrooms from a first touch have different colors, and one that turns a corner keeps
+  its color. Finding which mushrooms arrive at a spot, and the colors at other junctions, are only
+  tested.
 
-The proofs stop at the numbers. Writing those as an SVG is only tested: rounding them, putting the
-keyframes in order on the loop's clock, and painting each thing where its numbers say. So is the fact
-that the strokes in pitch.stet make a football pitch.
+The proofs cover the game's numbers, and not what comes before or after. These are only tested:
+- Reading the options, and passing them on to the game.
+- That the chalk has the shape of a football pitch.
+- Writing the SVG and the report: rounding the numbers, and showing each thing at its place and time.
 
-The compiler checks that a window depends on nothing but its spores, its seed and `--turn`. Each run
-checks that every event of the play falls inside its turn, that each goal has a scorer, that the
-scoreboard's goals are in order, and that no mushroom's path is halved 50 times over.
+The compiler checks that a window depends on nothing but its spores, its seed and `--turn`. As the
+command draws, it checks that the play falls inside its turn, that each goal has a scorer, that the
+scoreboard's goals are in order, and that each mushroom's path can be drawn finely enough. If a check
+failed, it would stop with no window.
 
 Tested by playing the finished SVG, and comparing it with a separate model of the pitch. The player
 follows every group, `use` and transform, and refuses markup that it doesn't know.
