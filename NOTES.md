@@ -1,10 +1,7 @@
 # Notes
 
 ## Open questions
-- **How should a game fit a `--turn` that's too short for it?** The ticket only says what happens
-  with time to spare. The ring has to clear the grass, so here all that follows the landing is sped
-  up evenly, to end with the turn. A corner's 25 seconds of play take 9 with `--turn 10`, which is
-  2.8 times as fast, and its goals come that much sooner.
+None.
 
 ## What must always hold
 1. Every mushroom stands on both the ring and the chalk, at every moment of every turn. Within a
@@ -45,7 +42,8 @@
   grows by 6 meters a second, so a turn lasts from 16 to 26 seconds. Each loop replays the same match.
 - Play is never slowed. A turn with time to spare rests, with its goals glowing, its football showing
   and its lamp lit. The spore has faded by then, with its ring.
-- In a turn that's sped up, the flashes, the puffs and the panes' light keep pace with the ring.
+- A game that's too long for its `--turn` is sped up evenly after the landing, to end with the turn.
+  The flashes, the puffs and the panes' light keep pace with the ring.
 - A spore is placed to the nearest millimeter, and one off the pitch is refused.
 - The seed's first, second and later spores depend on the seed alone. A placed spore takes the place
   of the seed's, so the third turn gets the seed's third spore unless a third is placed.
