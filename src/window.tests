@@ -140,14 +140,62 @@ test "everything that the picture refers to is in it, once" (spore: Spore) {
   expect_links_to_lead_somewhere(draw([spore], 1))
 }
 
+fn all_between(picture: Str, opening: Str, closing: Str) -> List<Text> {
+  picture.split_text(opening).list()[1..].map(rest => "{rest.cut_text(closing).0}")
+}
+
+fn ids_in(picture: Str) -> List<Text> { all_between(picture, " id=\"", "\"") }
+
 fn expect_links_to_lead_somewhere(picture: Str) {
-  var ids = Set<Text>()
-  for (opening, closing) in [("href=\"#", "\""), ("url(#", ")")] {
-    for rest in picture.split_text(opening).list()[1..] { ids.add(rest.cut_text(closing).0) }
+  links = Set.of(all_between(picture, "href=\"#", "\"") + all_between(picture, "url(#", ")"))
+  expect ["ruby", "gleam"].all(name => links.any(link => link.ends_with(name)))
+
+  ids = ids_in(picture)
+  expect Set.of(ids).size == ids.size and Set.of(ids).has_all(links)
+}
+
+type Change = seed(Int) | turn(TurnSeconds?) | moved(Size, Spore) | added(Spore) | reversed
+
+// A browser looks for an id in the whole page. The scene refuses every other way to reach outside a
+// window, such as a style, a script or a `begin`.
+test "windows that differ in any way share no id, so each keeps to its own links in one page" (
+  spores: Spores,
+  seed: Int,
+  turn_seconds: TurnSeconds?,
+  change: Change,
+) {
+  set_time_limit(120s)
+  var other_spores: List<Spore> = spores, other_seed = seed, other_seconds = turn_seconds
+  match change {
+    :seed(chosen) => other_seed = chosen
+    :turn(chosen) => other_seconds = chosen
+    :moved(index, spore) => other_spores[index % spores.size] = spore
+    :added(spore) => other_spores = spores.first_items(8) + [spore]
+    :reversed => other_spores.reverse()
   }
 
-  expect ids.has("ruby") and ids.has("gleam")
-  for id in ids { expect picture.count(" id=\"{id}\"") == 1 }
+  (one, other) = (draw(spores, seed, turn_seconds), draw(other_spores, other_seed, other_seconds))
+  if other_spores == spores and other_seed == seed and other_seconds == turn_seconds {
+    expect one == other
+  } else {
+    expect_to_keep_apart(one, other)
+  }
+}
+
+fn expect_to_keep_apart(one: Str, other: Str) {
+  for picture in [one, other] {
+    _ = Scene(picture)
+    expect_links_to_lead_somewhere(picture)
+  }
+
+  expect Set.of(ids_in(one)).intersection(Set.of(ids_in(other))).is_empty()
+}
+
+test "that holds for the same digits in other places, and for a --turn that changes no time" {
+  (spore, other) = (Spore { x: 1, y: 11 }, Spore { x: 11, y: 1 })
+  expect_to_keep_apart(draw([spore], 1), draw([other], 1))
+  expect_to_keep_apart(draw([spore], 1, 11), draw([spore], 111))
+  expect_to_keep_apart(draw([spore], 1), draw([spore], 1, Ring(spore).seconds))
 }
 
 test "a match is one sound loop too" (spores: Spores, seed: Int) {
