@@ -23,6 +23,7 @@ None.
 9. The scoreboard never hides chalk or a mushroom.
 10. With `--turn S`, every turn lasts exactly S seconds, wherever its spore lands.
 11. `--turn` never changes the spores, the glass, which goals count or who wins.
+12. A window looks the same beside different windows in one page as it does alone.
 
 ## Other rules
 - A mushroom stands on the crossing with its foot, and is drawn upright.

@@ -49,6 +49,16 @@ rests, with its goals glowing. A game that's too long for its turn is sped up ev
 choose 26 or more to be sure of the usual pace. The spores, the glass, the goals and the winner stay
 the same, and `--report` gives the new times.
 
+## Windows in a web page
+
+Link to a saved window, as in `<img src="match.svg" alt="A fairy ring's match">`, or paste the SVG's
+text straight into the HTML. A window fills the width that it's given. Windows that differ in seed,
+spores or `--turn` each look just as they do alone, in any order, and while others are hidden with
+`display:none`, as in a slide show.
+
+Two pasted copies of the very same window aren't independent: the second borrows parts of the first,
+and loses them if that's hidden. To show one window twice, use `img`.
+
 ## What's proved, and what's only tested
 
 Proved, for every spore and in every turn:
@@ -100,6 +110,8 @@ follows every group, `use` and transform, and refuses markup that it doesn't kno
 - `--turn` changes nothing in a window but its times, so the spores, the glass, the goals and the
   winner are the same. Each goal glows until the turn's last second or so.
 - The loop ends as it began, and repeats for ever.
+- Windows that differ in seed, spores or `--turn` share no id, and each links only to its own. Their
+  ids start with a 64-bit digest of those options.
 
 Also tested: a first touch brings a ruby and an amber, colors pass on as NOTES.md says, and the report
 matches a plain model that works in whole numbers. Most tests use generated spores. Those for
@@ -107,7 +119,8 @@ crossings, colors, goals and the report also use spores that lie on or just besi
 
 If Chromium is installed, test/browser.py plays one window in it, test/match.py plays a match of
 nine with the usual, the shortest and the longest turns, and test/pixels.py checks the pixels of one
-frame. No other browser has been tried.
+frame. test/page.py pastes eight windows into one page, and compares the pixels of each with its own
+alone. No other browser has been tried.
 
 ## Where things are
 

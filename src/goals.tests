@@ -1,6 +1,6 @@
 import colors
 import ./model { Place }
-import ./player { of_class, track }
+import ./player { of_class, track, unprefixed }
 import ./scene { Bounds, Scene }
 import ./schedule { Spores, TurnSeconds }
 import ./spore { Spore }
@@ -8,7 +8,7 @@ import ./teams { Team }
 import ./window
 
 fn glow_of(spore: Spore, end: End) -> Text {
-  of_class(window.draw([spore], 1), "{end.name}-goal")[0]
+  of_class(unprefixed(window.draw([spore], 1)), "{end.name}-goal")[0]
 }
 
 // Returns how many seconds the ring takes to get between an end's posts.

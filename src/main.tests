@@ -1,6 +1,6 @@
 // These tests run the real main on a simulated machine.
 import server/scenarios { CommandResult, read_file, run_command }
-import ./player { attribute, of_class }
+import ./player { attribute, of_class, unprefixed }
 
 fn with_tool(scene: fn()) {
   scenarios.run(main, autostart: false, files: [("old.svg", "an earlier window")], scene)
@@ -27,7 +27,7 @@ test "a window that can't be saved is reported" with scenarios {
 test "a seed always gives the same game, and another seed gives another" with scenarios {
   with_tool(() => {
     expect run_command("--seed 7") == run_command("--seed 7")
-    expect run_command("--seed 7").stdout != run_command("--seed 8").stdout
+    expect unprefixed(run_command("--seed 7").stdout) != unprefixed(run_command("--seed 8").stdout)
     expect run_command("") == run_command("--seed 1")
   })
 }
@@ -45,8 +45,8 @@ test "the seed drops the spore, and with --spore it changes only the glass" with
     expect run_command("--seed 7 --spore {spore}").stdout == seeded
 
     reglazed = run_command("--seed 8 --spore {spore}").stdout
-    expect of_class(reglazed, "pane") != of_class(seeded, "pane")
-    expect without_glass(reglazed) == without_glass(seeded)
+    expect of_class(unprefixed(reglazed), "pane") != of_class(unprefixed(seeded), "pane")
+    expect without_glass(unprefixed(reglazed)) == without_glass(unprefixed(seeded))
   })
 }
 

@@ -135,7 +135,8 @@ test "that holds in the shortest turns and the longest, and where only some hurr
 
 test "each mushroom is drawn in its team's color" {
   spore = Spore.from_seed(1)
-  drawn = of_class(window.draw([spore], 1), "mushroom").map(line => player.attribute(line, "href"))
+  drawn = of_class(player.unprefixed(window.draw([spore], 1)), "mushroom")
+    .map(line => player.attribute(line, "href"))
   expect drawn == teams.line_up(Ring(spore)).map(mushroom => "#{mushroom.team.name}")
 
   // Each figure is the color that it's named for.

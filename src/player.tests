@@ -11,6 +11,11 @@ pub fn of_class(picture: Str, class: Str) -> List<Text> {
   picture.lines().filter(line => line.contains(" class=\"{class}\"")).map(line => "{line}")
 }
 
+// Takes the window's own prefix off its ids and links, so that two windows can be compared.
+pub fn unprefixed(picture: Str) -> Text {
+  picture.replace(attribute(picture, "id").cut('_').0 + "_", "")
+}
+
 pub fn numbers(text: Str) -> List<F64> {
   text.split(',').map(part => part.to_float() else panic("{part} isn't a number"))
 }

@@ -93,11 +93,15 @@ fn target(by_id: Map<Text, Frozen<Element>>, link: Str) -> Frozen<Element> {
   by_id[link.trim_prefix("url(").trim_suffix(")").trim_prefix("#")]
 }
 
-// Returns the shapes that have this class or id, or are inside something that does.
+// Returns the shapes that have this class or id, or are inside something that does. An id's prefix
+// is left out.
 pub fn Scene.named(self, name: Str) -> List<Shape> { @shapes.filter(shape => shape.is_named(name)) }
 
 pub fn Shape.is_named(self, name: Str) -> Bool {
-  @lineage.any(part => part.attributes.get("class") == name or part.attributes.get("id") == name)
+  @lineage.any(part => {
+    part.attributes.get("class") == name
+      or (part.attributes.get("id") is some(id) and id.split('_').last() == name)
+  })
 }
 
 pub fn Shape.tag(self) -> Text { @lineage[@lineage.size - 1].tag }

@@ -1,6 +1,6 @@
 // Plays matches, and compares each turn with its spore's window alone, which other files test.
 import ./model { Place, apart }
-import ./player { Track, attribute, of_class, track, tracks }
+import ./player { Track, attribute, of_class, track, tracks, unprefixed }
 import ./scene { Scene, Shape }
 import ./window
 
@@ -32,7 +32,7 @@ fn on_show(picture: Scene, seconds: F64) -> List<Shape> {
 }
 
 fn expect_turn_to_look_as_alone(picture: Scene, spore: Spore, start: F64, moments: [F64]) {
-  alone = Scene(window.draw([spore], 1))
+  alone = Scene(unprefixed(window.draw([spore], 1)))
   for moment in moments {
     later = start + moment
     (shapes, expected) = (on_show(picture, later), on_show(alone, moment))
@@ -55,7 +55,7 @@ test "as painted, a turn looks as its spore's window does alone, and shows nothi
 ) {
   set_time_limit(120s)
   spores: Spores = [first, second]
-  (picture, starts) = (Scene(window.draw(spores, 1)), model.starts(spores))
+  (picture, starts) = (Scene(unprefixed(window.draw(spores, 1))), model.starts(spores))
   for i, spore in spores {
     moments = [0.0382, 6.382, starts[i + 1] - starts[i] - 0.382]
     expect_turn_to_look_as_alone(picture, spore, starts[i], moments)
@@ -65,7 +65,7 @@ test "as painted, a turn looks as its spore's window does alone, and shows nothi
 test "that holds all through a match of nine" {
   set_time_limit(120s)
   spores = model.nine_spores()
-  (picture, starts) = (Scene(window.draw(spores, 1)), model.starts(spores))
+  (picture, starts) = (Scene(unprefixed(window.draw(spores, 1))), model.starts(spores))
   for i, spore in spores {
     length = starts[i + 1] - starts[i]
     moments = [0.001, 0.03, 0.11, 0.23, 0.41, 0.62, 0.83, 0.97, 0.999].map(share => share * length)
@@ -175,7 +175,7 @@ test "a chosen length changes nothing in a window but its times" (
 
 fn untimed(picture: Str) -> List<Text> {
   var parts = List<Text>(), is_time = false
-  for part in picture.split('"') {
+  for part in unprefixed(picture).split('"') {
     if not is_time { parts.push(part) }
     is_time = part is " keyTimes=" | " dur="
   }

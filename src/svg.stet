@@ -7,6 +7,14 @@ pub fn number(value: F64) -> Text { "{value.round_to(1)}" }
 
 pub fn pair(at: Point) -> Text { "{number(at.x)},{number(at.y)}" }
 
+// Puts a prefix on every id, and on every link to one.
+pub fn prefix_ids(markup: Str, prefix: Str) -> Text {
+  markup
+    .replace(" id=\"", " id=\"{prefix}")
+    .replace(" href=\"#", " href=\"#{prefix}")
+    .replace("url(#", "url(#{prefix}")
+}
+
 // Returns the `d` of a closed shape, to the nearest millimeter.
 pub fn polygon(corners: [Point]) -> Text {
   "M{corners.map(corner => pair(corner.map(length => length.round()))).join(" ")}Z"

@@ -54,7 +54,7 @@ test "as painted, a flash or a puff starts when the ring gets to it" (spore: Spo
 test "as painted, a trail is strongest at the ring, and clear ahead of it and far behind" (
   spore: Spore,
 ) {
-  picture = Scene(window.draw([spore], 1))
+  picture = Scene(player.unprefixed(window.draw([spore], 1)))
   for team in Team.all {
     wake = picture.by_id["{team.name}-wake"]
     expect wake.get("gradientUnits", 0) == "userSpaceOnUse"

@@ -1,4 +1,6 @@
 // Puts the window together, from the back to the front. One SVG unit is a millimeter of pitch.
+import codec
+import sha256
 import ./animation { key, transform, tween }
 import ./border { margin }
 import ./full_time
@@ -20,7 +22,7 @@ pub fn draw(spores: Spores, seed: Int, turn_seconds: TurnSeconds? = none) -> Tex
   turns = plan.turns
   trimmings = if turns.size > 1 { "{full_time.draw(plan)}\n{scoreboard.draw(plan)}\n" } else { "" }
   (width, height) = (F64(pitch.length) + 2 * margin, F64(pitch.width) + 2 * margin)
-  """
+  markup = """
     <svg xmlns="http://www.w3.org/2000/svg" viewBox="{-margin} {-margin} {width} {height}" stroke-linejoin="round">
     <title>Mushrooms on the Touchline</title>
     <desc>A fairy ring spreads over a stained glass football pitch, from {origins(spores)}.</desc>
@@ -36,6 +38,15 @@ pub fn draw(spores: Spores, seed: Int, turn_seconds: TurnSeconds? = none) -> Tex
     </svg>
 
     """
+  svg.prefix_ids(markup, id_prefix(spores, seed, turn_seconds))
+}
+
+// Windows that are pasted into one page share its ids, so each starts its own with a digest of all
+// that it's drawn from.
+fn id_prefix(spores: Spores, seed: Int, turn_seconds: TurnSeconds?) -> Text {
+  chosen = if turn_seconds is some(seconds) { "{seconds}" } else { "usual" }
+  digest = sha256.sha256("seed {seed}, turn {chosen}, {origins(spores)}")
+  "w{codec.hex(digest[..8])}_"
 }
 
 fn origins(spores: Spores) -> Text {

@@ -1,6 +1,6 @@
 import ./geometry { distance, point }
 import ./model { Place, apart }
-import ./player { attribute, of_class, track, tracks }
+import ./player { attribute, of_class, track, tracks, unprefixed }
 import ./ring { Ring }
 import ./scene { Bounds, Scene }
 import ./spore { Spore }
@@ -217,8 +217,9 @@ test "so is a window whose turns have a chosen length" (
   expect_to_end_as_it_began(picture)
 }
 
-test "choosing the length that a turn has anyway changes nothing" (spore: Spore, seed: Int) {
-  expect draw([spore, spore], seed, Ring(spore).seconds) == draw([spore, spore], seed)
+test "choosing the length that a turn has anyway changes only the ids" (spore: Spore, seed: Int) {
+  expect unprefixed(draw([spore, spore], seed, Ring(spore).seconds))
+    == unprefixed(draw([spore, spore], seed))
 }
 
 test "the description lists every spore" {
