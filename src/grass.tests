@@ -24,11 +24,14 @@ test "wherever the ring is, the glass under it has begun to brighten" (spore: Sp
   }
 }
 
+fn brightest_radius(fill: Track) -> F64 {
+  radius_at_key(fill, fill.values.find_max_by(color => lightness(color)) else panic("no colors"))
+}
+
 fn expect_light_to_keep_to_what_shows(spore: Spore, seed: Int) {
   center = Place { x: F64(spore.x), y: F64(spore.y) }
   for pane in sheets.panes(window.draw([spore], seed)) {
-    peak = pane.fill.values.find_max_by(color => lightness(color)) else panic("no colors")
-    (woken, brightest) = (waking_radius(pane.fill), radius_at_key(pane.fill, peak))
+    (woken, brightest) = (waking_radius(pane.fill), brightest_radius(pane.fill))
 
     // The slack is for the model's sampling, and is less than the lead hides.
     expect pane.shows_where(center, radius => radius <= woken + 100)
@@ -77,9 +80,9 @@ test "there are many greens, and nothing but greens" (seed: Int) {
 }
 
 // Returns the changing color of the pane that can be seen at a place.
-fn fill_at(spore: Spore, place: Place) -> Track {
-  [pane] =
-    sheets.panes(window.draw([spore], 1)).filter(one => one.shows_at(place)) else panic("not one")
+fn fill_at(spore: Spore, place: Place, seed: Int = 1) -> Track {
+  [pane] = sheets.panes(window.draw([spore], seed)).filter(one => one.shows_at(place))
+    else panic("not one")
   pane.fill
 }
 
@@ -96,4 +99,22 @@ test "glass that lies partly behind something stays dark until the ring comes ou
     (Spore { x: 0, y: 34_000 }, Place { x: -4200, y: 34_000 }, 3400.0),
   )
   expect waking_radius(fill_at(spore, place)) >= hidden_until - 1
+}
+
+// Half a meter of the ring's growth either way is close enough.
+fn is_radius_at(radius: F64, seconds: F64) -> Bool { radius.is_near((seconds - 1) * 6000, 500) }
+
+test "a pane beside the center circle doesn't light early for a tip that's under the chalk" {
+  fill = fill_at(Spore.from_seed(367), Place { x: 61_100, y: 38_900 }, 367)
+  expect is_radius_at(waking_radius(fill), 6.8) and is_radius_at(brightest_radius(fill), 6.92)
+}
+
+test "nor does it peak late for one" {
+  fill = fill_at(Spore.from_seed(741), Place { x: 44_000, y: 39_000 }, 741)
+  expect is_radius_at(brightest_radius(fill), 5.27)
+}
+
+test "a pane behind a net doesn't light early for a strip that's under the lead" {
+  fill = fill_at(Spore.from_seed(84), Place { x: -4200, y: 32_400 }, 84)
+  expect is_radius_at(waking_radius(fill), 13)
 }
