@@ -1,6 +1,6 @@
 import ./model { Place, apart }
 import ./player { Track, attribute, of_class, track }
-import ./sheets
+import ./sheets { Band }
 import ./spore { Spore }
 import ./window
 
@@ -14,32 +14,30 @@ fn waking_radius(fill: Track) -> F64 {
   radius_at_key(fill, lit - 1)
 }
 
-test "wherever the ring is, the glass under it has begun to brighten" (spore: Spore, seed: Int) {
-  set_time_limit(120s)
-  center = Place { x: F64(spore.x), y: F64(spore.y) }
-  for pane in sheets.panes(window.draw([spore], seed)) {
-    // Outlines are rounded to the millimeter.
-    woken = waking_radius(pane.fill)
-    for place in pane.places_on_show() { expect woken <= apart(place, center) + 1 }
-  }
-}
-
 fn brightest_radius(fill: Track) -> F64 {
   radius_at_key(fill, fill.values.find_max_by(color => lightness(color)) else panic("no colors"))
 }
 
+// Green that's narrower than this may count or not.
+const sliver: F64 = 100
+
 fn expect_light_to_keep_to_what_shows(spore: Spore, seed: Int) {
   center = Place { x: F64(spore.x), y: F64(spore.y) }
   for pane in sheets.panes(window.draw([spore], seed)) {
-    (woken, brightest) = (waking_radius(pane.fill), brightest_radius(pane.fill))
+    // Wherever the ring is, the green under it has begun to brighten. Outlines are rounded to the
+    // millimeter.
+    woken = waking_radius(pane.fill)
+    expect not pane.shows_in(Band { center, far: woken - 1 }, sliver)
+    expect pane.shows_in(Band { center, far: woken + 100 }, 0)
 
-    // The slack is for the model's sampling, and is less than the lead hides.
-    expect pane.shows_where(center, radius => radius <= woken + 100)
-    expect pane.shows_where(center, radius => radius >= brightest - 100)
+    // If it's brightest halfway, this is where its green ends.
+    left = 2 * brightest_radius(pane.fill) - woken
+    expect not pane.shows_in(Band { center, near: left + 1 }, sliver)
+    expect pane.shows_in(Band { center, near: left - 100 }, 0)
   }
 }
 
-test "a pane wakes and peaks while the ring is passing what can be seen of it" (
+test "a pane wakes as the ring reaches the green that shows of it, and peaks halfway over that" (
   spore: Spore,
   seed: Int,
 ) {
@@ -49,6 +47,17 @@ test "a pane wakes and peaks while the ring is passing what can be seen of it" (
 
 test "that holds for a pane that shows only a sharp tip beyond the rose" {
   expect_light_to_keep_to_what_shows(Spore { x: 0, y: 0 }, 54)
+}
+
+test "that holds for tips under the chalk and strips behind a net" {
+  seed = each(22, 84, 367, 741)
+  expect_light_to_keep_to_what_shows(Spore.from_seed(seed), seed)
+}
+
+test "that holds for a spore on the chalk, on the lead or in a goalmouth" {
+  (x, y) =
+    each((52_500, 34_000), (11_000, 34_000), (43_350, 34_000), (8250, 170), (105_000, 30_340))
+  expect_light_to_keep_to_what_shows(Spore { x, y }, 1)
 }
 
 test "each pane is at its brightest while the ring is on it" (spore: Spore, seed: Int) {

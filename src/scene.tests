@@ -183,7 +183,7 @@ pub fn Shape.trace(self, spacing: F64, seconds: F64) -> List<Place> {
     .map(at => @place(at.x, at.y, seconds))
 }
 
-fn trace_stroke(stroke: Str, spacing: F64) -> List<Place> {
+pub fn trace_stroke(stroke: Str, spacing: F64) -> List<Place> {
   found = numbers(stroke.replace("L", ",").replace("A", ",").replace(" ", ","))
   from = Place { x: found[0], y: found[1] }
   to = Place { x: found[found.size - 2], y: found[found.size - 1] }

@@ -1,4 +1,5 @@
-// A slow, plain model of which glass can be seen where, from the finished picture alone.
+// A slow, plain model of which glass can be seen where, from the finished picture alone. Every solid
+// fill or stroke that's painted after a pane hides it, whatever that's a part of.
 import ./model { Place, apart }
 import ./player { Track, numbers }
 import ./scene { Bounds, Scene, Shape }
@@ -10,32 +11,35 @@ fn Sheet.new(take corners: List<Place>) -> Sheet {
   Sheet { bounds: scene.bounds_of(corners), corners }
 }
 
-// A pane, its changing color, and the sheets that hide some of it.
-pub data PaintedPane { sheet: Sheet, fill: Track, in_front: List<Sheet> }
+// A straight piece of a stroke, which hides all that's within `reach` of it.
+pub data Strip { from: Place, to: Place, reach: F64 }
+
+// A pane, its changing color, and the sheets and strips that may hide some of it.
+pub data PaintedPane { sheet: Sheet, fill: Track, in_front: List<Sheet>, strips: List<Strip> }
 
 pub fn panes(picture: Str) -> List<PaintedPane> {
-  shapes = Scene(picture).shapes.filter(shape => shape.is_named("pane") or is_opaque(shape))
-  sheets = shapes.map(shape => sheet_of(shape))
+  var found = List<PaintedPane>(), sheets = List<Sheet>(), strips = List<Strip>()
+  for shape in reverse Scene(picture).shapes {
+    if is_solid(shape, "stroke") { strips += strips_of(shape) }
+    if shape.is_named("pane") {
+      [fill] = shape.lineage[shape.lineage.size - 1].tracks else panic("only its color changes")
+      sheet = sheet_of(shape)
+      in_front = sheets.filter(other => overlap(other.bounds, sheet.bounds))
+      near = strips.filter(strip => overlap(strip.bounds(), sheet.bounds))
+      found.push(PaintedPane { sheet, fill, in_front, strips: near })
+    }
 
-  var found = List<PaintedPane>()
-  for i, shape in shapes {
-    if not shape.is_named("pane") { continue }
-    [fill] = shape.lineage[shape.lineage.size - 1].tracks else panic("only its color changes")
-
-    // A neighbor that only touches the pane hides none of it.
-    places = sheets[i].places()
-    in_front = sheets[i + 1..].filter(other => {
-      overlap(other.bounds, sheets[i].bounds) and places.any(place => other.covers(place))
-    })
-
-    found.push(PaintedPane { sheet: sheets[i], fill, in_front })
+    if shape.is_named("pane") or is_solid(shape, "fill") { sheets.push(sheet_of(shape)) }
   }
 
   found
 }
 
-fn is_opaque(shape: Shape) -> Bool {
-  shape.strength("fill", 0) == 1 and (shape.get("fill", 0) else "").starts_with("#")
+// At the loop's start there's only the empty pitch, and a ring that has no size.
+fn is_solid(shape: Shape, paint: Str) -> Bool {
+  shape.strength(paint, 0) == 1
+    and (shape.get(paint, 0) else "").starts_with("#")
+    and shape.get("r", 0) != "0"
 }
 
 fn sheet_of(shape: Shape) -> Sheet {
@@ -48,6 +52,21 @@ fn sheet_of(shape: Shape) -> Sheet {
   Sheet(corners.map(((x, y)) => Place { x, y }))
 }
 
+fn strips_of(shape: Shape) -> List<Strip> {
+  reach = shape.number("stroke-width", 0) / 2
+  outline = shape.get("d", 0) else return sheet_of(shape).sides(reach)
+  outline.split('M').list()[1..].flat_map(part => {
+    places = if part.contains("A") {
+      scene.trace_stroke(part, 100)
+    } else {
+      outlined(part.replace("L", " ")).corners
+    }
+
+    sides = Sheet(places.map(at => shape.place(at.x, at.y, 0))).sides(reach)
+    if part.ends_with("Z") { sides } else { copy sides[..sides.size - 1] }
+  })
+}
+
 // Reads the `d` of a polygon.
 pub fn outlined(outline: Str) -> Sheet {
   pairs = outline.trim_prefix("M").trim_suffix("Z").split(' ').map(pair => numbers(pair))
@@ -56,6 +75,30 @@ pub fn outlined(outline: Str) -> Sheet {
 
 fn overlap(a: Bounds, b: Bounds) -> Bool {
   a.left < b.right and b.left < a.right and a.top < b.bottom and b.top < a.bottom
+}
+
+fn Sheet.side(self, index: Int, reach: F64 = 0) -> Strip {
+  Strip { from: @corners[index], to: @corners[(index + 1) % @corners.size], reach }
+}
+
+fn Sheet.sides(self, reach: F64) -> List<Strip> {
+  List.filled_by(@corners.size, i => @side(i, reach))
+}
+
+fn Strip.bounds(self) -> Bounds {
+  Bounds {
+    left: min(@from.x, @to.x) - @reach,
+    top: min(@from.y, @to.y) - @reach,
+    right: max(@from.x, @to.x) + @reach,
+    bottom: max(@from.y, @to.y) + @reach,
+  }
+}
+
+fn Strip.nearest_to(self, place: Place) -> Place {
+  (right, down) = (@to.x - @from.x, @to.y - @from.y)
+  along = (place.x - @from.x) * right + (place.y - @from.y) * down
+  share = if along <= 0 { 0.0 } else { min(along / (right * right + down * down), 1) }
+  Place { x: @from.x + right * share, y: @from.y + down * share }
 }
 
 // A place is inside if an odd number of sides pass to its right.
@@ -70,69 +113,50 @@ fn Sheet.covers(self, place: Place) -> Bool {
   is_inside
 }
 
+// Returns how far inside the sheet a place is, which is negative if it's outside.
+fn Sheet.depth_at(self, place: Place) -> F64 {
+  var least = F64.infinity()
+  for i in 0..@corners.size { least = min(least, apart(place, @side(i).nearest_to(place))) }
+  if @covers(place) { least } else { -least }
+}
+
 // Returns some places on the sheet, among which are its nearest to `center` and its farthest.
 pub fn Sheet.landmarks(self, center: Place) -> List<Place> {
-  var places = @corners
-  for i, a in @corners {
-    b = @corners[(i + 1) % @corners.size]
-    share = ((center.x - a.x) * (b.x - a.x) + (center.y - a.y) * (b.y - a.y)) / apart(a, b).powi(2)
-    if 0 < share < 1 { places.push(part_way(a, b, share)) }
-  }
-
+  var places = @corners + @sides(0).map(side => side.nearest_to(center))
   if @covers(center) { places.push(center) }
   places
 }
 
-fn part_way(a: Place, b: Place, share: F64) -> Place {
-  Place { x: a.x + (b.x - a.x) * share, y: a.y + (b.y - a.y) * share }
+// Whether the pane's green shows for `room` all around a place. A negative `room` lets the place be
+// that far under whatever hides it.
+pub fn PaintedPane.shows_at(self, place: Place, room: F64 = 0) -> Bool {
+  @sheet.depth_at(place) >= room
+    and @strips.all(strip => apart(place, strip.nearest_to(place)) - strip.reach >= room)
+    and @in_front.all(other => -other.depth_at(place) >= room)
 }
 
-pub fn PaintedPane.shows_at(self, place: Place) -> Bool {
-  @sheet.covers(place) and not @in_front.any(other => other.covers(place))
+// The places that are from `near` to `far` away from a center.
+pub data Band { center: Place, near: F64 = 0, far: F64 = F64.infinity() }
+
+fn Band.has(self, place: Place, slack: F64) -> Bool {
+  @near - slack <= apart(place, @center) <= @far + slack
 }
 
-// Returns places all over the sheet: a fine grid, and one just inside each corner.
-fn Sheet.places(self) -> List<Place> {
-  Bounds { left, top, right, bottom } = @bounds
-  grid = List.filled_by(400, i => Place {
-    x: left + (right - left) * (F64(i % 20) + 0.382) / 20,
-    y: top + (bottom - top) * (F64(i / 20) + 0.707) / 20,
-  })
-
-  count = F64(@corners.size)
-  middle = Place { x: @corners.sum(at => at.x) / count, y: @corners.sum(at => at.y) / count }
-  (grid + @corners.map(corner => part_way(corner, middle, 0.01))).filter(place => @covers(place))
+// Whether the pane shows green in a band, at a place where that's at least `width` across.
+pub fn PaintedPane.shows_in(self, band: Band, width: F64) -> Bool {
+  Bounds { left, top, right, bottom } = @sheet.bounds
+  middle = Place { x: (left + right) / 2, y: (top + bottom) / 2 }
+  @search(band, width / 2, middle, max(right - left, bottom - top) / 2)
 }
 
-pub fn PaintedPane.places_on_show(self) -> List<Place> {
-  @sheet.places().filter(place => @shows_at(place))
-}
+// Quarters a square, down to a few millimeters, for as long as some of it could be such a place.
+fn PaintedPane.search(self, band: Band, room: F64, middle: Place, half_side: F64) -> Bool {
+  to_corner = half_side * 1.415
+  if not (band.has(middle, to_corner) and @shows_at(middle, room - to_corner)) { return false }
+  if band.has(middle, 0) and @shows_at(middle, room) { return true }
 
-// Whether some of the pane can be seen at a distance from `center` that passes a test. The nearest
-// and farthest such places are `center` itself or on the side of some sheet, so it looks along the
-// sides, every 50 mm.
-pub fn PaintedPane.shows_where(self, center: Place, accepts: fn(F64) -> Bool) -> Bool {
-  if accepts(0) and @sheet.covers(center) and @may_be_clear_at(center) { return true }
-
-  for depth, sheet in [@sheet] + @in_front {
-    for i, a in sheet.corners {
-      b = sheet.corners[(i + 1) % sheet.corners.size]
-      count = (apart(a, b) / 50).ceil().to_int() else panic("a side has a length")
-      for step in 0..count {
-        place = part_way(a, b, F64(step) / F64(count))
-        if not accepts(apart(place, center)) { continue }
-        if (depth == 0 or @sheet.covers(place)) and @may_be_clear_at(place) { return true }
-      }
-    }
-  }
-
-  false
-}
-
-// Outlines are rounded to the millimeter, so this gives a place at a sheet's side the benefit of
-// the doubt.
-fn PaintedPane.may_be_clear_at(self, place: Place) -> Bool {
-  [(1.0, 1.0), (1.0, -1.0), (-1.0, 1.0), (-1.0, -1.0)].any(((right, down)) => {
-    not @in_front.any(other => other.covers(Place { x: place.x + right, y: place.y + down }))
-  })
+  step = half_side / 2
+  half_side > 2 and [(step, step), (step, -step), (-step, step), (-step, -step)].any(
+    ((right, down)) => @search(band, room, Place { x: middle.x + right, y: middle.y + down }, step)
+  )
 }
