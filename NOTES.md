@@ -24,6 +24,7 @@ None.
 10. With `--turn S`, every turn lasts exactly S seconds, wherever its spore lands.
 11. `--turn` never changes the spores, the glass, which goals count or who wins.
 12. A window looks the same beside different windows in one page as it does alone.
+13. Every pane lights in step with the ring's passing over the green that shows of it.
 
 ## Other rules
 - A mushroom stands on the crossing with its foot, and is drawn upright.
@@ -32,8 +33,8 @@ None.
 - Where two mushrooms meet and the chalk leads on away from the spore, it still has a crossing, so
   one carries on. They both vanish only where it doesn't.
 - If a ruby and an amber burst out between the posts, each lights half of the goal.
-- A pane lights as a whole, from when the ring reaches the part of it that can be seen. It's
-  brightest when the ring is halfway over that part, and dark again when the ring is 15 meters past.
+- A pane lights as a whole, and is dark again when the ring is 15 meters past the green that shows of
+  it. One that shows no green never lights.
 - A goal glows until its turn's last second or so, however long the turn, and then fades. Its
   football comes and goes with the glow.
 - A ruby goal's glow doesn't muddy the grass, or hide ruby mushrooms.

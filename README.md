@@ -16,6 +16,11 @@ Open the file in a web browser. A viewer that doesn't animate shows only the emp
 for a penalty, or `0,0` for a corner kick. The seed is 1 unless you choose one. The exit code is 2
 for a wrong option, and 1 if the file can't be saved.
 
+A pane lights from when the ring reaches the part of it that can be seen, and is brightest when the
+ring is halfway over that part. That's the green that shows, so not what's under lead, chalk, a net
+or another pane. Both times are right to within half a meter of the ring's growth, and slivers under
+10 cm wide may count or not.
+
 ## Matches
 
 `--match N` plays from 1 to 9 spores in turn. Repeat `--spore` to place the first of them, and the
@@ -99,8 +104,8 @@ follows every group, `use` and transform, and refuses markup that it doesn't kno
 - The painted chalk is all of the markings and nothing else, and lies in front of the glass.
 - The ring is painted around the spore and widens steadily. Trails, flashes and puffs keep to their
   mushrooms' colors or times.
-- Each pane starts to brighten when the ring reaches the part of it that can be seen, and is at its
-  brightest before the ring has left that part.
+- Each pane starts to brighten when the ring reaches the green that shows of it, and is brightest
+  halfway over that. Every solid fill and stroke in front of the pane is taken to hide it.
 - Each net stands behind its posts. It's dark until a mushroom is between them, and then each half
   glows in the color of the one that lit it.
 - Each turn of a match paints what its spore does alone, and no other ring is on the grass.
@@ -126,6 +131,7 @@ alone. No other browser has been tried.
 
 In src/, runs.stet finds the crossings, teams.stet colors them, and mushrooms.stet animates them.
 schedule.stet lays out the turns, goals.stet decides which goals count, and score.stet adds them up
-for the scoreboard and the report. window.stet puts the layers together. The main rule's claims are
-on `route` in mushrooms.stet and `find` in runs.stet, and their lemmas are in src/proofs/. NOTES.md
-has the rules, and the choices that SPEC.md left open.
+for the scoreboard and the report. exposure.stet finds the green that shows of each pane, and
+window.stet puts the layers together. The main rule's claims are on `route` in mushrooms.stet and
+`find` in runs.stet, and their lemmas are in src/proofs/. NOTES.md has the rules, and the choices
+that SPEC.md left open.

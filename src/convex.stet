@@ -1,5 +1,6 @@
 // Convex shapes, each given by its corners in clockwise order.
-import ./geometry { Point, distance }
+import math { tau }
+import ./geometry { Point, distance, point, unit }
 
 // Where a cut follows a side or meets a corner, rounding leaves slivers and stubs of sides. An area
 // or a length below this is one of those.
@@ -39,11 +40,63 @@ pub fn gap(corners: [Point], place: Point) -> F64 {
   if is_inside { 0 } else { least }
 }
 
+// A shape, with the top left and bottom right of the least upright rectangle around it.
+pub type Boxed { corners: List<Point>, low: Point, high: Point }
+
+pub fn Boxed.new(take corners: List<Point>) -> Boxed {
+  var low = point(F64.infinity(), F64.infinity()), high = -low
+  for corner in corners { (low, high) = (low.min(corner), high.max(corner)) }
+  Boxed { corners, low, high }
+}
+
+fn Boxed.is_clear_of(self, other: Boxed) -> Bool {
+  @low.x > other.high.x or @low.y > other.high.y or other.low.x > @high.x or other.low.y > @high.y
+}
+
 // Returns, in convex pieces, what can be seen of a shape that has these others in front of it.
-pub fn uncovered(corners: [Point], covers: [List<Point>]) -> List<List<Point>> {
-  var pieces: List<List<Point>> = [corners]
-  for cover in covers { pieces = pieces.flat_map(piece => without(piece, cover)) }
-  pieces
+pub fn uncovered(corners: [Point], covers: [Boxed]) -> List<List<Point>> {
+  var pieces: List<Boxed> = [Boxed(corners)]
+  for cover in covers {
+    // Most pieces are nowhere near, and this is much quicker than cutting.
+    if pieces.all(piece => piece.is_clear_of(cover)) { continue }
+    pieces = pieces.flat_map(piece => if piece.is_clear_of(cover) {
+      [piece]
+    } else {
+      without(piece.corners, cover.corners).map(rest => Boxed(rest))
+    })
+  }
+
+  pieces.map(piece => piece.corners).filter(piece => area(piece) >= negligible)
+}
+
+// Returns the part of a shape that's at least `reach` from its sides, which may have no area.
+pub fn shrunk(corners: [Point], reach: F64) -> List<Point> {
+  var rest: List<Point> = corners
+  for side in sides(corners) {
+    inward = unit(side.along).perpendicular()
+    rest = trim(rest, side.from + inward * reach, -inward)
+  }
+
+  rest
+}
+
+// Returns all that's within `reach` of a shape, or of the line between two points. Corners are
+// rounded with short sides, which fall short by at most a fiftieth of `reach`.
+pub fn grown(corners: [Point], reach: F64) -> List<Point> {
+  var outline = List<Point>()
+  edges = sides(corners)
+  for i, side in edges {
+    next = edges[(i + 1) % edges.size]
+    bend = side.along.cross(next.along).abs().atan2(side.along.dot(next.along))
+    steps = 1 + ((bend / (tau / 16)).floor().to_int() else panic("a bend is an angle"))
+    ahead = unit(side.along) * reach
+    for step in 0..=steps {
+      angle = bend * F64(step) / F64(steps)
+      outline.push(next.from - ahead.perpendicular() * angle.cos() + ahead * angle.sin())
+    }
+  }
+
+  outline
 }
 
 // Each side of the cover cuts off a piece, and the rest is behind it.

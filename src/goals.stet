@@ -1,6 +1,7 @@
 // Decides who scores, and draws the nets and their glow.
 import ./animation { cue, key }
 import ./border
+import ./exposure
 import ./geometry { Point, bearing, point }
 import ./palette { lead }
 import ./pitch { End, half_goal_width, net_depth }
@@ -128,7 +129,7 @@ fn draw_end(turns: [Turn], end: End) -> Text {
     <rect {net} fill="#7d9c9a"/>
     {turns.map(turn => glow(turn, end)).join("\n")}
     <path d="{mesh()}" fill="none" stroke="{lead}" stroke-width="130"/>
-    <rect {net} fill="none" stroke="{lead}" stroke-width="420"/>
+    <rect {net} fill="none" stroke="{lead}" stroke-width="{exposure.net_lead}"/>
     {turns.map(turn => football(turn, end)).join("")}</g>
     """
 }

@@ -3,6 +3,7 @@ import colors { Color }
 import random { Rng }
 import ./animation { Cue, key }
 import ./convex
+import ./exposure
 import ./geometry { Point }
 import ./leading { Glass, Pane }
 import ./palette { lead }
@@ -34,23 +35,22 @@ pub fn draw(schedule: Schedule, seed: Int) -> Text {
   // The spores come from the seed's streams 0 and below.
   var rng = random.stream(seed, 1), drawn = List<Text>()
   panes = leading.cut(edit rng)
-  layers = leading.layers(panes)
+  exposures = exposure.of_each(panes)
   for i, pane in panes {
     (green, highlight) = (pick_green(edit rng, pane.glass), rng.below(highlights.size))
+    if exposures[i].is_hidden { continue }
 
-    // A pane that's wholly hidden isn't drawn.
-    pieces = convex.uncovered(pane.corners, layers[i + 1..])
-    if pieces.is_empty() { continue }
-
-    cues = schedule.turns.flat_map(turn => lighting(turn, pieces, green))
-    drawn.push(glaze(pane, green, highlight, animation.tween_loop(schedule.seconds, "fill", cues)))
+    // A pane that shows only its lead has nothing to light.
+    cues = schedule.turns.flat_map(turn => lighting(turn, exposures[i].green, green))
+    light = if cues.is_empty() { "" } else { animation.tween_loop(schedule.seconds, "fill", cues) }
+    drawn.push(glaze(pane, green, highlight, light))
   }
 
   """
     <defs>
     {List.filled_by(highlights.size, i => sheen(i)).join("\n")}
     </defs>
-    <g stroke-width="300">
+    <g stroke-width="{exposure.pane_lead}">
     {drawn.join("\n")}
     </g>
     """
@@ -85,7 +85,7 @@ fn passage_over(ring: Ring, pieces: [List<Point>]) -> Passage? {
 // A pane brightens from when the ring reaches what can be seen of it until the ring is halfway over
 // that, and then cools slowly.
 fn lighting(turn: Turn, pieces: [List<Point>], green: Green) -> List<Cue> {
-  Passage { reached, left } = passage_over(turn.ring, pieces) else panic("some of the pane shows")
+  Passage { reached, left } = passage_over(turn.ring, pieces) else return []
   animation.cues(turn, [
     key(reached, "{green.color()}"),
     key((reached + left) / 2, "{green.lit(1).color()}"),

@@ -1,5 +1,5 @@
 import ./model { Place, apart }
-import ./player { Track, attribute, of_class, track }
+import ./player { Track, attribute, of_class, track, tracks }
 import ./sheets { Band }
 import ./spore { Spore }
 import ./window
@@ -24,14 +24,19 @@ const sliver: F64 = 100
 fn expect_light_to_keep_to_what_shows(spore: Spore, seed: Int) {
   center = Place { x: F64(spore.x), y: F64(spore.y) }
   for pane in sheets.panes(window.draw([spore], seed)) {
+    fill = pane.fill else {
+      expect not pane.shows_in(Band { center }, sliver)
+      continue
+    }
+
     // Wherever the ring is, the green under it has begun to brighten. Outlines are rounded to the
     // millimeter.
-    woken = waking_radius(pane.fill)
+    woken = waking_radius(fill)
     expect not pane.shows_in(Band { center, far: woken - 1 }, sliver)
     expect pane.shows_in(Band { center, far: woken + 100 }, 0)
 
     // If it's brightest halfway, this is where its green ends.
-    left = 2 * brightest_radius(pane.fill) - woken
+    left = 2 * brightest_radius(fill) - woken
     expect not pane.shows_in(Band { center, near: left + 1 }, sliver)
     expect pane.shows_in(Band { center, near: left - 100 }, 0)
   }
@@ -63,6 +68,9 @@ test "that holds for a spore on the chalk, on the lead or in a goalmouth" {
 test "each pane is at its brightest while the ring is on it" (spore: Spore, seed: Int) {
   center = Place { x: F64(spore.x), y: F64(spore.y) }
   for pane in of_class(draw(Schedule([spore]), seed), "pane") {
+    // The tests above check that a pane that never lights shows no green.
+    if tracks(pane).is_empty() { continue }
+
     landmarks = sheets.outlined(attribute(pane, "d")).landmarks(center)
     passes = landmarks.map(place => 1 + apart(place, center) / 6000)
 
@@ -92,7 +100,7 @@ test "there are many greens, and nothing but greens" (seed: Int) {
 fn fill_at(spore: Spore, place: Place, seed: Int = 1) -> Track {
   [pane] = sheets.panes(window.draw([spore], seed)).filter(one => one.shows_at(place))
     else panic("not one")
-  pane.fill
+  pane.fill else panic("it never lights")
 }
 
 test "the pane that the spore lands in starts to brighten at once" {

@@ -4,7 +4,7 @@ import math { tau }
 import random { Rng }
 import ./convex
 import ./geometry { Point, bearing, point }
-import ./pitch { Area, End, apron, half_goal_width, net_depth }
+import ./pitch { Area, End, apron }
 
 // The family of greens that a pane is picked from.
 pub type Glass = moss | emerald | lime | jade | pine
@@ -24,14 +24,6 @@ pub fn cut(edit rng: Rng) -> List<Pane> {
   }
 
   panes + rose()
-}
-
-// Returns the outlines of all that can hide a pane, from the back to the front: the panes
-// themselves, and then the nets.
-pub fn layers(panes: [Pane]) -> List<List<Point>> {
-  nets =
-    End.all.map(end => between(end.at(-net_depth, -half_goal_width), end.at(0, half_goal_width)))
-  panes.map(pane => pane.corners) + nets.map(net => net.corners())
 }
 
 fn surround(edit rng: Rng) -> List<Pane> {

@@ -1,6 +1,6 @@
 // Plays matches, and compares each turn with its spore's window alone, which other files test.
 import ./model { Place, apart }
-import ./player { Track, attribute, of_class, track, tracks, unprefixed }
+import ./player { Track, attribute, of_class, tracks, unprefixed }
 import ./scene { Scene, Shape }
 import ./window
 
@@ -111,10 +111,10 @@ test "the glass is cut once, and each ring lights it as it would alone" {
     var expected = List<(F64, Text)>()
     for turn, alone in windows {
       expect attribute(pane, "d") == attribute(alone[i], "d")
-      expected += keyframes(track(alone[i], "fill"), starts[turn])
+      expected += tracks(alone[i]).flat_map(fill => keyframes(fill, starts[turn]))
     }
 
-    expect_same(keyframes(track(pane, "fill")), expected)
+    expect_same(tracks(pane).flat_map(fill => keyframes(fill)), expected)
   }
 }
 

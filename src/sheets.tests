@@ -1,5 +1,5 @@
-// A slow, plain model of which glass can be seen where, from the finished picture alone. Every solid
-// fill or stroke that's painted after a pane hides it, whatever that's a part of.
+// A slow, plain model of which glass can be seen where, from the finished picture alone. Every
+// solid fill or stroke that's painted after a pane hides it, whatever that's a part of.
 import ./model { Place, apart }
 import ./player { Track, numbers }
 import ./scene { Bounds, Scene, Shape }
@@ -14,19 +14,20 @@ fn Sheet.new(take corners: List<Place>) -> Sheet {
 // A straight piece of a stroke, which hides all that's within `reach` of it.
 pub data Strip { from: Place, to: Place, reach: F64 }
 
-// A pane, its changing color, and the sheets and strips that may hide some of it.
-pub data PaintedPane { sheet: Sheet, fill: Track, in_front: List<Sheet>, strips: List<Strip> }
+// A pane, its changing color if it has one, and the sheets and strips that may hide some of it.
+pub data PaintedPane { sheet: Sheet, fill: Track?, in_front: List<Sheet>, strips: List<Strip> }
 
 pub fn panes(picture: Str) -> List<PaintedPane> {
   var found = List<PaintedPane>(), sheets = List<Sheet>(), strips = List<Strip>()
   for shape in reverse Scene(picture).shapes {
     if is_solid(shape, "stroke") { strips += strips_of(shape) }
     if shape.is_named("pane") {
-      [fill] = shape.lineage[shape.lineage.size - 1].tracks else panic("only its color changes")
+      changes = shape.lineage[shape.lineage.size - 1].tracks
+      expect changes.size <= 1 and changes.all(change => change.name == "fill")
       sheet = sheet_of(shape)
       in_front = sheets.filter(other => overlap(other.bounds, sheet.bounds))
       near = strips.filter(strip => overlap(strip.bounds(), sheet.bounds))
-      found.push(PaintedPane { sheet, fill, in_front, strips: near })
+      found.push(PaintedPane { sheet, fill: changes.first(), in_front, strips: near })
     }
 
     if shape.is_named("pane") or is_solid(shape, "fill") { sheets.push(sheet_of(shape)) }
@@ -156,7 +157,13 @@ fn PaintedPane.search(self, band: Band, room: F64, middle: Place, half_side: F64
   if band.has(middle, 0) and @shows_at(middle, room) { return true }
 
   step = half_side / 2
-  half_side > 2 and [(step, step), (step, -step), (-step, step), (-step, -step)].any(
-    ((right, down)) => @search(band, room, Place { x: middle.x + right, y: middle.y + down }, step)
-  )
+  half_side > 2
+    and [(step, step), (step, -step), (-step, step), (-step, -step)].any(
+      ((right, down)) => @search(
+        band,
+        room,
+        Place { x: middle.x + right, y: middle.y + down },
+        step,
+      )
+    )
 }

@@ -3,6 +3,7 @@ import codec
 import sha256
 import ./animation { key, transform, tween }
 import ./border { margin }
+import ./exposure
 import ./full_time
 import ./goals
 import ./grass
@@ -58,7 +59,7 @@ fn origins(spores: Spores) -> Text {
 fn chalk() -> Text {
   """
     <defs><path id="chalk" d="{svg.path_of(pitch.chalk)}" fill="none" stroke-linecap="round"/></defs>
-    <use href="#chalk" stroke="{lead}" stroke-width="960"/>
+    <use href="#chalk" stroke="{lead}" stroke-width="{exposure.chalk_lead}"/>
     <use href="#chalk" stroke="#f1edda" stroke-width="520"/>
     """
 }
