@@ -1,7 +1,8 @@
-import ./model
+import ./model { Place }
 import ./report
-import ./scene { Scene, Shape }
+import ./scene { Bounds, Scene, Shape }
 import ./schedule { Spores, TurnSeconds }
+import ./sheets
 import ./spore { Spore }
 import ./window
 
@@ -10,15 +11,40 @@ fn is_jewel(shape: Shape) -> Bool {
   not shape.is_named("pane") and (shape.get("fill", 0) else "") is "#9c0a2c" | "#d47400"
 }
 
+fn middle_of(bounds: Bounds) -> Place {
+  Place { x: (bounds.left + bounds.right) / 2, y: (bounds.top + bounds.bottom) / 2 }
+}
+
+// Returns the jewels whose middles have nothing solid in front of them.
+fn jewels_on_show(picture: Scene) -> List<Shape> {
+  var found = List<(Shape, Place)>()
+  for shape in picture.shapes {
+    if not shape.is_named("pane") and sheets.is_solid(shape, "fill") {
+      Bounds { left, top, right, bottom } = shape.bounds(0)
+      found.retain(((_, middle)) => not (left <= middle.x <= right and top <= middle.y <= bottom))
+    }
+
+    if is_jewel(shape) { found.push((shape, middle_of(shape.bounds(0)))) }
+  }
+
+  found.map(((jewel, _)) => jewel)
+}
+
 fn expect_jewels_to_shine_for_the_winner(spores: Spores, turn_seconds: TurnSeconds? = none) {
   picture = Scene(window.draw(spores, 1, turn_seconds))
   shine = picture.named("full-time")
 
-  // Each jewel is covered by a shining one.
-  jewels = picture.shapes.filter(shape => is_jewel(shape))
-  faces = shine.filter(shape => shape.tag() == "path")
-  expect jewels.size == 44
+  // Each jewel that can be seen is covered by a shining one, in a halo. No other gives any light.
+  expect picture.shapes.count(shape => is_jewel(shape)) == 44
+  jewels = jewels_on_show(picture)
+  (faces, halos) =
+    (shine.filter(one => one.tag() == "path"), shine.filter(one => one.tag() != "path"))
   expect faces.map(face => face.bounds(0)) == jewels.map(jewel => jewel.bounds(0))
+  expect halos.size == jewels.size and jewels.size == 39
+  for i, halo in halos {
+    expect model.apart(halo.center(0), middle_of(jewels[i].bounds(0))) < 1
+  }
+
   first = picture.shapes.find_where(shape => shape.is_named("full-time")) else panic("no shine")
   expect picture.shapes[first..].all(shape => not is_jewel(shape))
 
@@ -36,7 +62,7 @@ fn expect_jewels_to_shine_for_the_winner(spores: Spores, turn_seconds: TurnSecon
   }
 }
 
-test "at full time every jewel shines, in the color that the report says won" (
+test "at full time every jewel that can be seen shines, in the color that the report says won" (
   first: Spore,
   others: Spores,
 ) {

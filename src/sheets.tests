@@ -37,7 +37,7 @@ pub fn panes(picture: Str) -> List<PaintedPane> {
 }
 
 // At the loop's start there's only the empty pitch, and a ring that has no size.
-fn is_solid(shape: Shape, paint: Str) -> Bool {
+pub fn is_solid(shape: Shape, paint: Str) -> Bool {
   shape.strength(paint, 0) == 1
     and (shape.get(paint, 0) else "").starts_with("#")
     and shape.get("r", 0) != "0"
