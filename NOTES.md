@@ -54,6 +54,7 @@ None.
 - Only the lamp of the turn that's being played is lit, and none at full time.
 - Full time lasts three seconds. The score shows for two, and in the third the scoreboard fades back
   to 0-0 and the first lamp. In a draw, each jewel shines in its own color.
+- A jewel that the scoreboard hides gives no light.
 - A window of one spore has no scoreboard, football or full time, but its report still has a score.
 - The report lists only the goals that count, left before right. Its times run from the loop's start,
   to the nearest hundredth of a second, with halves rounded up.

@@ -111,7 +111,7 @@ follows every group, `use` and transform, and refuses markup that it doesn't kno
 - Each turn of a match paints what its spore does alone, and no other ring is on the grass.
 - The scoreboard, read by the shapes of its numerals, agrees with the report a microsecond to each
   side of every goal, and keeps clear of the mushrooms. The lamps, footballs and jewels show when
-  they should.
+  they should, and no hidden jewel shines.
 - `--turn` changes nothing in a window but its times, so the spores, the glass, the goals and the
   winner are the same. Each goal glows until the turn's last second or so.
 - The loop ends as it began, and repeats for ever.

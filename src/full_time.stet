@@ -5,6 +5,7 @@ import ./goals
 import ./palette { lead }
 import ./schedule { Schedule, full_time_seconds }
 import ./score { Score }
+import ./scoreboard
 import ./svg
 import ./teams { Team }
 
@@ -18,13 +19,16 @@ pub fn draw(plan: Schedule) -> Text {
     cue(end, "0"),
   ])
 
+  // A hidden jewel's halo would show around the scoreboard.
+  jewels = border.jewels().filter(jewel => not scoreboard.hides(jewel.center))
+
   // In a draw each jewel keeps its own color, and so they alternate.
   """
     <defs>
     {Team.all.map(team => radiance(team)).join("\n")}
     </defs>
     <g class="full-time" opacity="0">{fade}
-    {border.jewels().map(jewel => shining(jewel, winner else jewel.team)).join("\n")}
+    {jewels.map(jewel => shining(jewel, winner else jewel.team)).join("\n")}
     </g>
     """
 }

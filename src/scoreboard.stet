@@ -34,6 +34,10 @@ pub fn draw(plan: Schedule) -> Text {
     """
 }
 
+pub fn hides(place: Point) -> Bool {
+  (place.x - center.x).abs() < half_width and (place.y - center.y).abs() < half_height
+}
+
 // Returns 0-0, and then the score after each goal. Where two goals tie, the score between them
 // lasts for no time.
 fn spells(counted: [Goal], end: F64) -> List<Spell> {
