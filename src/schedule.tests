@@ -90,6 +90,46 @@ test "no ring but its own is on the grass in a turn, and none as the next spore 
   }
 }
 
+// Returns the shapes that a window of one spore has too, but for the panes.
+fn without_trimmings(picture: Scene) -> List<Shape> {
+  others = ["pane", "scoreboard", "full-time", "football"]
+  picture.shapes.filter(shape => not others.any(name => shape.is_named(name)))
+}
+
+// Counts the shapes that a browser has to paint, even if they turn out clear or out of view.
+fn painting_at(shapes: [Shape], seconds: F64) -> Int {
+  shapes.count(shape => ["fill", "stroke"].any(paint => shape.strength(paint, seconds) > 0))
+}
+
+// In every frame, a browser works on each animation and each copy of a shape, hidden or not. A turn
+// may add a few of its own, for its ring, spore, trails, goals and lamp.
+fn expect_little_more_work_than_alone(spores: Spores, turn_seconds: TurnSeconds?) {
+  picture = window.draw(spores, 1, turn_seconds)
+  windows = spores.map(spore => window.draw([spore], 1, turn_seconds))
+  expect windows.any(
+    alone => picture.count("<animate") <= alone.count("<animate") + 20 * spores.size
+  )
+
+  (shapes, starts) = (without_trimmings(Scene(picture)), model.starts(spores, turn_seconds))
+  each_alone = windows.map(alone => without_trimmings(Scene(alone)))
+  expect each_alone.any(alone => shapes.size <= alone.size + 40 * spores.size)
+  for i, alone in each_alone {
+    expect painting_at(shapes, starts[i] + 6.382) == painting_at(alone, 6.382)
+  }
+}
+
+test "a match gives a browser little more to do than one of its spores does alone" (
+  spores: Spores,
+  turn_seconds: TurnSeconds?,
+) {
+  set_time_limit(120s)
+  expect_little_more_work_than_alone(spores, turn_seconds)
+}
+
+test "that holds for a match of nine" {
+  expect_little_more_work_than_alone(model.nine_spores(), each(none, 10, 60))
+}
+
 // Returns a track's keyframes, in seconds, without those that it rests at before and after.
 fn keyframes(found: Track, start: F64 = 0) -> List<(F64, Text)> {
   List.filled_by(found.times.size - 2, i => {
