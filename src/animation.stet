@@ -29,15 +29,19 @@ pub fn tween_loop(loop_seconds: Int, attribute: Str, steps: [Cue]) -> Text {
 
 // The same for a transform, such as "translate" or "scale".
 pub fn transform(turn: Turn, kind: Str, keys: [Keyframe]) -> Text {
-  steps = timeline(turn.loop_seconds, cues(turn, keys))
-  "<animateTransform attributeName=\"transform\" type=\"{kind}\" {steps}/>"
+  transform_loop(turn.loop_seconds, kind, cues(turn, keys))
 }
 
-// Shows a hidden element from the very instant of one radius until that of another.
-pub fn shown_between(turn: Turn, from: F64, until: F64) -> Text {
-  times = [from, until].map(radius => key_time(turn.loop_seconds, time_in(turn, radius))).join(";")
-  steps = "calcMode=\"discrete\" keyTimes=\"0;{times};1\" values=\"hidden;visible;hidden;hidden\""
-  "<animate attributeName=\"visibility\" {steps} {looping(turn.loop_seconds)}/>"
+pub fn transform_loop(loop_seconds: Int, kind: Str, steps: [Cue]) -> Text {
+  "<animateTransform attributeName=\"transform\" type=\"{kind}\" {timeline(loop_seconds, steps)}/>"
+}
+
+// Shows a hidden element from the very instant of each span's first time until that of its second.
+pub fn shown_during(loop_seconds: Int, spans: [(F64, F64)]) -> Text {
+  times = spans.flat_map(((from, until)) => [from, until].map(time => key_time(loop_seconds, time)))
+  values = "hidden;{"visible;hidden;".repeat(spans.size)}hidden"
+  steps = "calcMode=\"discrete\" keyTimes=\"0;{times.join(";")};1\" values=\"{values}\""
+  "<animate attributeName=\"visibility\" {steps} {looping(loop_seconds)}/>"
 }
 
 fn time_in(turn: Turn, radius: F64) -> F64 {

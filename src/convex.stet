@@ -1,6 +1,6 @@
 // Convex shapes, each given by its corners in clockwise order.
 import math { tau }
-import ./geometry { Point, distance, point, unit }
+import ./geometry { Extent, Point, distance, unit }
 
 // Where a cut follows a side or meets a corner, rounding leaves slivers and stubs of sides. An area
 // or a length below this is one of those.
@@ -40,26 +40,18 @@ pub fn gap(corners: [Point], place: Point) -> F64 {
   if is_inside { 0 } else { least }
 }
 
-// A shape, with the top left and bottom right of the least upright rectangle around it.
-pub type Boxed { corners: List<Point>, low: Point, high: Point }
+// A shape, with its extent.
+pub type Boxed { corners: List<Point>, extent: Extent }
 
-pub fn Boxed.new(take corners: List<Point>) -> Boxed {
-  var low = point(F64.infinity(), F64.infinity()), high = -low
-  for corner in corners { (low, high) = (low.min(corner), high.max(corner)) }
-  Boxed { corners, low, high }
-}
-
-fn Boxed.is_clear_of(self, other: Boxed) -> Bool {
-  @low.x > other.high.x or @low.y > other.high.y or other.low.x > @high.x or other.low.y > @high.y
-}
+pub fn Boxed.new(take corners: List<Point>) -> Boxed { Boxed { extent: Extent(corners), corners } }
 
 // Returns, in convex pieces, what can be seen of a shape that has these others in front of it.
 pub fn uncovered(corners: [Point], covers: [Boxed]) -> List<List<Point>> {
   var pieces: List<Boxed> = [Boxed(corners)]
   for cover in covers {
     // Most pieces are nowhere near, and this is much quicker than cutting.
-    if pieces.all(piece => piece.is_clear_of(cover)) { continue }
-    pieces = pieces.flat_map(piece => if piece.is_clear_of(cover) {
+    if pieces.all(piece => piece.extent.is_clear_of(cover.extent)) { continue }
+    pieces = pieces.flat_map(piece => if piece.extent.is_clear_of(cover.extent) {
       [piece]
     } else {
       without(piece.corners, cover.corners).map(rest => Boxed(rest))

@@ -14,6 +14,20 @@ pub fn unit(vector: Point) -> Point { vector / vector.length() }
 // Returns the direction that's a share of a whole turn clockwise from the right.
 pub fn bearing(turn: F64) -> Point { point((turn * tau).cos(), (turn * tau).sin()) }
 
+// An upright rectangle, from its top left to its bottom right.
+pub data Extent { low: Point, high: Point }
+
+// Returns the least one that has `margin` to spare around these places.
+pub fn Extent.new(places: [Point], margin: F64 = 0) -> Extent {
+  var low = point(F64.infinity(), F64.infinity()), high = -low
+  for place in places { (low, high) = (low.min(place), high.max(place)) }
+  Extent { low: low - point(margin, margin), high: high + point(margin, margin) }
+}
+
+pub fn Extent.is_clear_of(self, other: Extent) -> Bool {
+  @low.x > other.high.x or @low.y > other.high.y or other.low.x > @high.x or other.low.y > @high.y
+}
+
 // Whether neither coordinate is beyond a limit. Rounding errors can only be bounded for such
 // points.
 pub fn is_within(at: Point, limit: F64) -> Bool { at.x.abs() <= limit and at.y.abs() <= limit }

@@ -1,6 +1,7 @@
 // Draws the mushrooms, and moves each along its run in step with the ring.
-import ./animation { key }
-import ./geometry { Marking, Point, Stroke, between, blend, distance }
+import ./animation { Cue, key }
+import ./casting { Part }
+import ./geometry { Extent, Marking, Point, Stroke, between, blend, distance }
 import ./palette { lead }
 import ./pitch
 import ./proofs/strokes { is_piece, is_true_step }
@@ -15,29 +16,49 @@ import ./teams { Mushroom, Team }
 // step. That leaves room for rounding within the promised millimeter.
 const tolerance: F64 = 0.4
 
+// A figure and its glow fit in a square this wide, however it rocks. So two can't touch if their
+// feet are farther apart than that, along the pitch or across it.
+const figure_size: F64 = 7000
+
 pub fn draw(turns: [Turn]) -> Text {
+  actors = casting.cast(turns.map(turn => runners(turn)))
   """
     <defs>
     {Team.all.map(team => figure(team)).join("\n")}
     </defs>
-    {turns.map(turn => runners(turn)).join("\n")}
+    {actors.map(parts => actor(turns[0].loop_seconds, parts)).join("\n")}
     """
 }
 
-fn runners(turn: Turn) -> Text {
+// A mushroom's script is its places, from when it sets off until it arrives.
+type Runner = Part<List<Cue>>
+
+fn runners(turn: Turn) -> List<Runner> {
   proved require identical(turn.mushrooms.map(mushroom => mushroom.run), runs.find(turn.ring))
 
-  turn.mushrooms.map(mushroom => runner(turn, mushroom)).join("\n")
+  turn.mushrooms.map(mushroom => runner(turn, mushroom))
 }
 
-fn runner(turn: Turn, mushroom: Mushroom) -> Text {
+fn runner(turn: Turn, mushroom: Mushroom) -> Runner {
   proved require runs.is_on_chalk(mushroom.run)
 
   stops = route(turn.ring, mushroom.run)
-  keys = stops.map(stop => key(stop.radius, svg.pair(stop.place)))
-  show = animation.shown_between(turn, stops[0].radius, stops[stops.size - 1].radius)
-  move = animation.transform(turn, "translate", keys)
-  "<use class=\"mushroom\" href=\"#{mushroom.team.name}\" visibility=\"hidden\">{show}{move}</use>"
+  Part {
+    figure: Int(mushroom.team),
+    from: stops[0].radius,
+    until: stops[stops.size - 1].radius,
+    extent: Extent(stops.map(stop => stop.place), figure_size / 2),
+    script: animation.cues(turn, stops.map(stop => key(stop.radius, svg.pair(stop.place)))),
+  }
+}
+
+// Between two runs, it moves unseen from the end of one to the start of the next.
+fn actor(loop_seconds: Int, parts: [Runner]) -> Text {
+  team = Team.all[parts[0].figure]
+  spans = parts.map(one => (one.script[0].time, one.script[one.script.size - 1].time))
+  show = animation.shown_during(loop_seconds, spans)
+  move = animation.transform_loop(loop_seconds, "translate", parts.flat_map(one => one.script))
+  "<use class=\"mushroom\" href=\"#{team.name}\" visibility=\"hidden\">{show}{move}</use>"
 }
 
 // Where a mushroom is when the ring has this radius.

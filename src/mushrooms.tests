@@ -6,32 +6,34 @@ import ./schedule { Spores, TurnSeconds }
 import ./spore { Spore }
 import ./window
 
-data Runner { visibility: Track, motion: Track }
+// An element that's on show for one run after another.
+data Actor { visibility: Track, motion: Track }
+
+// Returns the shares of the loop at which it comes or goes.
+fn Actor.changes(self) -> List<F64> { copy @visibility.times[1..@visibility.times.size - 1] }
 
 // One turn, which lasts from one share of the loop until another.
-data Replay { spore: Spore, from: F64, until: F64, radius: Track, runners: List<Runner> }
+data Replay { spore: Spore, from: F64, until: F64, radius: Track, actors: List<Actor> }
 
 fn replays(spores: Spores, turn_seconds: TurnSeconds? = none) -> List<Replay> {
   (picture, starts) = (window.draw(spores, 1, turn_seconds), model.starts(spores, turn_seconds))
   rings = of_class(picture, "ring").map(line => track(line, "r"))
   everyone = of_class(picture, "mushroom")
-    .map(line => Runner { visibility: track(line, "visibility"), motion: track(line, "transform") })
+    .map(line => Actor { visibility: track(line, "visibility"), motion: track(line, "transform") })
 
   List.filled_by(spores.size, i => {
     (from, until) = (starts[i] / rings[i].seconds, starts[i + 1] / rings[i].seconds)
-    runners =
-      everyone.filter(one => one.visibility.times[1] < until and one.visibility.times[2] > from)
-    Replay { spore: spores[i], from, until, radius: rings[i], runners }
+    Replay { spore: spores[i], from, until, radius: rings[i], actors: everyone }
   })
 }
 
-fn Runner.place(self, progress: F64) -> Place {
+fn Actor.place(self, progress: F64) -> Place {
   found = @motion.at(progress)
   Place { x: found[0], y: found[1] }
 }
 
 fn Replay.on_show(self, progress: F64) -> List<Place> {
-  @runners.filter_map(one => if one.visibility.is_visible(progress) {
+  @actors.filter_map(one => if one.visibility.is_visible(progress) {
     one.place(progress)
   } else {
     none
@@ -41,13 +43,14 @@ fn Replay.on_show(self, progress: F64) -> List<Place> {
 // Looks at every step of every mushroom: at its start, and at three moments on the way.
 fn Replay.expect_on_ring_and_chalk(self) {
   center = Place { x: F64(@spore.x), y: F64(@spore.y) }
-  for runner in @runners {
-    times = runner.motion.times
+  for actor in @actors {
+    times = actor.motion.times
     for i in 1..times.size {
+      if not (@from <= times[i - 1] < @until) { continue }
       for share in [0.0, 0.25, 0.5, 0.75] {
         progress = times[i - 1] + (times[i] - times[i - 1]) * share
-        if not runner.visibility.is_visible(progress) { continue }
-        place = runner.place(progress)
+        if not actor.visibility.is_visible(progress) { continue }
+        place = actor.place(progress)
         expect apart(place, center).is_near(@radius.at(progress)[0], 1)
         expect model.off_chalk(place) <= 1
       }
@@ -59,16 +62,13 @@ fn Replay.expect_on_ring_and_chalk(self) {
 fn Replay.expect_every_crossing_taken(self) {
   var moments = List.filled_by(200, i => @from + (@until - @from) * (F64(i) + 0.382) / 200)
   (nudge, blur) = (1.382e-6 * (@until - @from), 1e-8 * (@until - @from))
-  for runner in @runners {
-    for time in runner.visibility.times[1..3] { moments += [time - nudge, time + nudge] }
-  }
+  changes = @actors.flat_map(actor => actor.changes()).filter(time => @from <= time < @until)
+  for time in changes { moments += [time - nudge, time + nudge] }
 
   for progress in moments {
     // Times are written to about 1e-8 of a turn, so within that of an event the file can't be
     // judged.
-    if @runners.any(one => one.visibility.times.any(time => time.is_near(progress, blur))) {
-      continue
-    }
+    if changes.any(time => time.is_near(progress, blur)) { continue }
 
     radius = @radius.at(progress)[0]
     var places = @on_show(progress)
@@ -133,14 +133,32 @@ test "that holds in the shortest turns and the longest, and where only some hurr
   }
 }
 
-test "each mushroom is drawn in its team's color" {
-  spore = Spore.from_seed(1)
-  drawn = of_class(player.unprefixed(window.draw([spore], 1)), "mushroom")
-    .map(line => player.attribute(line, "href"))
-  expect drawn == teams.line_up(Ring(spore)).map(mushroom => "#{mushroom.team.name}")
+test "each mushroom is drawn in its team's color, in front of those that set off before it" {
+  spore = Spore.from_seed(each(1..=4))
+  (ring, picture) = (Ring(spore), Scene(window.draw([spore], 1)))
+  line_up = teams.line_up(ring)
+  for mushroom in line_up {
+    (from, to) = (ring.radius_at(mushroom.run.from), ring.radius_at(mushroom.run.to))
+    radius = from + (to - from) * 0.382
+    running =
+      line_up.filter(one => ring.radius_at(one.run.from) < radius < ring.radius_at(one.run.to))
+    drawn = picture.mushrooms(1 + radius / 6000)
+    expect drawn.size == running.size
+    order = running.map(one => {
+      drawn.find_where(
+        ((foot, team)) => team == one.team and one.run.passes(geometry.point(foot.x, foot.y), 1, 1)
+      ) else panic("it isn't drawn")
+    })
+
+    // The order only shows where two are near enough to touch.
+    for j, later in order {
+      for earlier in order[..j] {
+        expect earlier < later or apart(drawn[earlier].0, drawn[later].0) > 7000
+      }
+    }
+  }
 
   // Each figure is the color that it's named for.
-  picture = Scene(window.draw([spore], 1))
   for team in Team.all {
     [glow, _stem, cap, ..] = picture.named(team.name) else panic("no {team.name} figure")
     expect picture.team_of(glow, "fill") == team and picture.team_of(cap, "fill") == team
@@ -177,6 +195,24 @@ test "as painted, a toadstool stands upright with its foot on each crossing" (sp
 
     expect crossings.is_empty()
   }
+}
+
+test "a figure and its glow fit in a square of its size, however it rocks" {
+  picture = Scene("<svg>{figure(each(Team.all))}</svg>")
+  corners = List
+    .filled_by(10, i => 0.05 * F64(i))
+    .flat_map(seconds => picture.shapes.flat_map(shape => {
+      (center, radius) = (shape.center(seconds), shape.number("r", seconds))
+      box = if shape.tag() == "path" { shape.bounds(seconds) } else { scene.bounds_of([center]) }
+      reach = radius + shape.number("stroke-width", seconds) / 2
+      [
+        Place { x: box.left - reach, y: box.top - reach },
+        Place { x: box.right + reach, y: box.bottom + reach },
+      ]
+    }))
+
+  all = scene.bounds_of(corners)
+  expect all.right - all.left < figure_size and all.bottom - all.top < figure_size
 }
 
 // The proofs don't cover this, and a browser ignores an animation whose times go backward.
