@@ -1,7 +1,8 @@
 // What the mushrooms leave behind: color in the chalk, a flash where they burst out, and a puff of
 // spores where they vanish.
-import ./animation { key, transform, tween }
-import ./geometry { Point, bearing }
+import ./animation { Cue, cues, key, transform_loop, tween, tween_loop }
+import ./casting { Part }
+import ./geometry { Extent, Point, bearing }
 import ./palette
 import ./ring { afterglow }
 import ./schedule { Turn }
@@ -11,21 +12,26 @@ import ./teams { Team }
 // How far the ring grows while a flash or a puff lasts.
 const spark_life: F64 = 4200
 
+type Spark = flash | puff
+
+data Script { place: List<Cue>, opacity: List<Cue>, scale: List<Cue> }
+
 pub fn draw(turns: [Turn]) -> Text {
+  actors = casting.cast(turns.map(turn => sparks(turn)))
   """
     {turns.flat_map(turn => Team.all.map(team => trails(turn, team))).join("\n")}
     <defs>{flash()}{puff()}</defs>
-    {turns.map(turn => sparks(turn)).join("\n")}
+    {actors.map(parts => actor(turns[0].loop_seconds, parts)).join("\n")}
     """
 }
 
-fn sparks(turn: Turn) -> Text {
+// Returns them in order of time, which takes the fewest actors.
+fn sparks(turn: Turn) -> List<Part<Script>> {
   starts = turn.mushrooms.map(mushroom => mushroom.run.from)
   ends = turn.mushrooms.map(mushroom => mushroom.run.to)
-  """
-    {only_in(starts, ends).map(place => spark(turn, "flash", place)).join("\n")}
-    {only_in(ends, starts).map(place => spark(turn, "puff", place)).join("\n")}
-    """
+  flashes = only_in(starts, ends).map(place => spark(turn, :flash, place))
+  puffs = only_in(ends, starts).map(place => spark(turn, :puff, place))
+  (flashes + puffs).sorted_by(part => part.from)
 }
 
 // Returns, once each, the places that aren't among the others.
@@ -55,13 +61,25 @@ fn trails(turn: Turn, team: Team) -> Text {
     """
 }
 
-fn spark(turn: Turn, kind: Str, place: Point) -> Text {
+fn spark(turn: Turn, kind: Spark, place: Point) -> Part<Script> {
   start = turn.ring.radius_at(place)
   (soon, end) = (start + spark_life / 4, start + spark_life)
-  fade =
-    tween(turn, "opacity", [key(start, "0"), key(start + 1, "1"), key(soon, "1"), key(end, "0")])
-  spread = transform(turn, "scale", [key(start, "0.3"), key(soon, "0.8"), key(end, "1.2")])
-  "<g class=\"{kind}\" transform=\"translate({svg.pair(place)})\"><use href=\"#{kind}\" opacity=\"0\">{fade}{spread}</use></g>"
+  script = Script {
+    place: cues(turn, [key(start, svg.pair(place)), key(end, svg.pair(place))]),
+    opacity: cues(turn, [key(start, "0"), key(start + 1, "1"), key(soon, "1"), key(end, "0")]),
+    scale: cues(turn, [key(start, "0.3"), key(soon, "0.8"), key(end, "1.2")]),
+  }
+
+  // Sparks are all one color, so it doesn't matter which is in front, or how far they spread.
+  Part { figure: Int(kind), from: start, until: end, extent: Extent([place]), script }
+}
+
+fn actor(loop_seconds: Int, parts: [Part<Script>]) -> Text {
+  kind = Spark.all[parts[0].figure].name
+  move = transform_loop(loop_seconds, "translate", parts.flat_map(part => part.script.place))
+  fade = tween_loop(loop_seconds, "opacity", parts.flat_map(part => part.script.opacity))
+  spread = transform_loop(loop_seconds, "scale", parts.flat_map(part => part.script.scale))
+  "<g class=\"{kind}\">{move}<use href=\"#{kind}\" opacity=\"0\">{fade}{spread}</use></g>"
 }
 
 // A star with eight points, of which every other one is long.

@@ -1,19 +1,34 @@
 import ./model { Place, apart }
-import ./player { attribute, of_class, track }
-import ./scene { Scene }
+import ./player { of_class, track }
+import ./scene { Scene, Shape }
 import ./spore { Spore }
 import ./window
 
-fn places_of(kind: Str, spore: Spore) -> List<Text> {
-  of_class(window.draw([spore], 1), kind).map(line => attribute(line, "transform"))
+// Returns the times at which a shape, or what it's a part of, starts to fade in.
+fn appearances(shape: Shape) -> List<F64> {
+  [fade] = shape.lineage.flat_map(part => part.tracks).filter(found => found.name == "opacity")
+    else panic("one thing fades it")
+  List
+    .filled_by(fade.times.size - 1, i => i)
+    .filter(i => fade.values[i] == "0" and fade.values[i + 1] != "0")
+    .map(i => fade.times[i] * fade.seconds)
+}
+
+fn places_of(kind: Str, spore: Spore) -> List<Place> {
+  shapes = Scene(window.draw([spore], 1)).named(kind)
+
+  // A puff is several specks, of which the first stands for it.
+  shapes
+    .filter(shape => shape.get("cx", 0) == shapes[0].get("cx", 0))
+    .flat_map(shape => appearances(shape).map(seconds => shape.place(0, 0, seconds + 0.001)))
 }
 
 test "a flash marks a first touch, a puff marks a meeting, and a junction has neither" {
   spore = Spore { x: 30_000, y: 34_000 }
   (flashes, puffs) = (places_of("flash", spore), places_of("puff", spore))
-  expect flashes.count(place => place == "translate(43350,34000)") == 1
-  expect puffs.count(place => place == "translate(61650,34000)") == 1
-  expect not (flashes + puffs).has("translate(52500,24850)")
+  expect flashes.count(place => place == Place { x: 43_350, y: 34_000 }) == 1
+  expect puffs.count(place => place == Place { x: 61_650, y: 34_000 }) == 1
+  expect not (flashes + puffs).has(Place { x: 52_500, y: 24_850 })
 }
 
 test "trails keep up with the ring, and have left the pitch when the loop ends" (spore: Spore) {
@@ -40,14 +55,21 @@ test "as painted, the trail under each mushroom is its own color" (spore: Spore)
   }
 }
 
-test "as painted, a flash or a puff starts when the ring gets to it" (spore: Spore) {
+test "as painted, a flash or a puff starts when the ring gets to it, and stays there" (
+  spore: Spore,
+) {
   picture = Scene(window.draw([spore], 1))
   for shape in picture.named("flash") + picture.named("puff") {
-    place = shape.place(0, 0, 0)
-    reached = 1 + apart(place, Place { x: F64(spore.x), y: F64(spore.y) }) / 6000
-    expect model.off_chalk(place) <= 1
-    expect shape.strength("fill", reached - 0.001) == 0
-      and shape.strength("fill", reached + 0.001) == 1
+    expect not appearances(shape).is_empty()
+    for seconds in appearances(shape) {
+      place = shape.place(0, 0, seconds + 0.001)
+      reached = 1 + apart(place, Place { x: F64(spore.x), y: F64(spore.y) }) / 6000
+      expect model.off_chalk(place) <= 1
+      expect shape.strength("fill", reached - 0.001) == 0
+        and shape.strength("fill", reached + 0.001) == 1
+      expect shape.place(0, 0, reached + 0.699) == place
+        and shape.strength("fill", reached + 0.701) == 0
+    }
   }
 }
 
