@@ -44,6 +44,13 @@ pub fn shown_during(loop_seconds: Int, spans: [(F64, F64)]) -> Text {
   "<animate attributeName=\"visibility\" {steps} {looping(loop_seconds)}/>"
 }
 
+// Hides something but for the time that a turn's ring grows. A browser would otherwise go on
+// painting it, even where it's clear or out of view.
+pub fn while_growing(turn: Turn, markup: Str) -> Text {
+  span = (time_in(turn, 0), time_in(turn, turn.ring.last_radius()))
+  "<g visibility=\"hidden\">{shown_during(turn.loop_seconds, [span])}\n{markup}\n</g>"
+}
+
 fn time_in(turn: Turn, radius: F64) -> F64 {
   if not (0 <= turn.ring.progress(radius) <= 1) { panic("every event is inside its turn") }
   turn.time_at(radius)

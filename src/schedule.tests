@@ -183,6 +183,26 @@ test "each turn's trails follow its own ring" {
   }
 }
 
+test "each turn's ring and trails are painted for as long as that ring grows, and no longer" {
+  spores = model.nine_spores()
+  turn_seconds: TurnSeconds? = each(none, 10, 21, 60)
+  (picture, starts) =
+    (Scene(window.draw(spores, 1, turn_seconds)), model.starts(spores, turn_seconds))
+  threads = picture.named("ring").chunks(4).list()
+  wakes = picture.shapes.filter(shape => (shape.get("stroke", 0) else "").ends_with("-wake)"))
+  for i, spore in spores {
+    (landed, grown) = (starts[i] + 1, min(starts[i] + model.usual_seconds(spore), starts[i + 1]))
+    for shape in threads[i] + wakes[2 * i..2 * i + 2] {
+      expect [landed + 1e-6, (landed + grown) / 2, grown - 1e-6].all(
+        seconds => shape.strength("stroke", seconds) > 0
+      )
+      expect [0.0, landed - 1e-6, grown + 1e-6].all(
+        seconds => shape.strength("stroke", seconds) == 0
+      )
+    }
+  }
+}
+
 test "in a turn of any length, the spore lands in a second, and then all of the play has one pace" (
   spore: Spore,
   turn_seconds: TurnSeconds,

@@ -17,9 +17,13 @@ type Spark = flash | puff
 data Script { place: List<Cue>, opacity: List<Cue>, scale: List<Cue> }
 
 pub fn draw(turns: [Turn]) -> Text {
+  wakes = turns.map(turn => {
+    animation.while_growing(turn, Team.all.map(team => trails(turn, team)).join("\n"))
+  })
+
   actors = casting.cast(turns.map(turn => sparks(turn)))
   """
-    {turns.flat_map(turn => Team.all.map(team => trails(turn, team))).join("\n")}
+    {wakes.join("\n")}
     <defs>{flash()}{puff()}</defs>
     {actors.map(parts => actor(turns[0].loop_seconds, parts)).join("\n")}
     """
@@ -44,7 +48,7 @@ fn only_in(places: [Point], others: [Point]) -> List<Point> {
   found
 }
 
-// All of a team's runs are painted all the time, with a gradient that's clear except in a band just
+// All of a team's runs are painted at once, with a gradient that's clear except in a band just
 // inside the ring. So each trail ends exactly at its mushroom, without keyframes of its own.
 fn trails(turn: Turn, team: Team) -> Text {
   (ring, id) = (turn.ring, turn.id("{team.name}-wake"))

@@ -1,7 +1,7 @@
 // Puts the window together, from the back to the front. One SVG unit is a millimeter of pitch.
 import codec
 import sha256
-import ./animation { key, transform, tween }
+import ./animation { key, transform, tween, while_growing }
 import ./border { margin }
 import ./exposure
 import ./full_time
@@ -73,7 +73,7 @@ fn widening_rings(turns: [Turn]) -> Text {
     {turns.map(turn => widening_circle(turn)).join("\n")}
     </defs>
     <g clip-path="url(#grass)">
-    {turns.map(turn => thread(turn.id("ring"))).join("\n")}
+    {turns.map(turn => while_growing(turn, thread(turn.id("ring")))).join("\n")}
     </g>
     """
 }
