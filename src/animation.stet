@@ -27,6 +27,11 @@ pub fn tween_loop(loop_seconds: Int, attribute: Str, steps: [Cue]) -> Text {
   "<animate attributeName=\"{attribute}\" {timeline(loop_seconds, steps)}/>"
 }
 
+// The same for the element with an id, from outside it.
+pub fn tween_other(loop_seconds: Int, id: Str, attribute: Str, steps: [Cue]) -> Text {
+  "<animate href=\"#{id}\" attributeName=\"{attribute}\" {timeline(loop_seconds, steps)}/>"
+}
+
 // The same for a transform, such as "translate" or "scale".
 pub fn transform(turn: Turn, kind: Str, keys: [Keyframe]) -> Text {
   transform_loop(turn.loop_seconds, kind, cues(turn, keys))

@@ -42,8 +42,14 @@ pub fn draw(schedule: Schedule, seed: Int) -> Text {
 
     // A pane that shows only its lead has nothing to light.
     cues = schedule.turns.flat_map(turn => lighting(turn, exposures[i].green, green))
-    light = if cues.is_empty() { "" } else { animation.tween_loop(schedule.seconds, "fill", cues) }
-    drawn.push(glaze(pane, green, highlight, light))
+    id = "pane{i}"
+    light = if cues.is_empty() {
+      ""
+    } else {
+      animation.tween_other(schedule.seconds, id, "fill", cues)
+    }
+
+    drawn.push(glaze(pane, id, green, highlight, light))
   }
 
   """
@@ -66,9 +72,11 @@ fn pick_green(edit rng: Rng, glass: Glass) -> Green {
   }
 }
 
-fn glaze(pane: Pane, green: Green, highlight: Int, light: Str) -> Text {
+// The light's animation goes beside the glass. Inside, it would inherit the changing color, and
+// Chromium would spend most of each frame on working out its style.
+fn glaze(pane: Pane, id: Str, green: Green, highlight: Int, light: Str) -> Text {
   outline = svg.polygon(pane.corners)
-  glass = "<path class=\"pane\" d=\"{outline}\" fill=\"{green.color()}\">{light}</path>"
+  glass = "<path id=\"{id}\" class=\"pane\" d=\"{outline}\" fill=\"{green.color()}\"/>{light}"
   glass + "<path d=\"{outline}\" fill=\"url(#sheen{highlight})\" stroke=\"{lead}\"/>"
 }
 

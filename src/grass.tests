@@ -86,6 +86,12 @@ test "each pane is at its brightest while the ring is on it" (spore: Spore, seed
   }
 }
 
+test "no pane has anything inside it to inherit its changing color, which slows Chromium" {
+  for pane in of_class(draw(Schedule(model.nine_spores()), 1), "pane") {
+    expect pane.cut('>').0.ends_with("/")
+  }
+}
+
 test "there are many greens, and nothing but greens" (seed: Int) {
   fills = of_class(draw(Schedule([Spore { x: 0, y: 0 }]), seed), "pane")
     .map(pane => attribute(pane, "fill"))

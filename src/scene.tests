@@ -18,7 +18,7 @@ table known_attributes(tag: Str) -> Str? {
   "clipPath"                  => ""
   "radialGradient"            => "gradientUnits cx cy r fx fy"
   "stop"                      => "offset stop-color stop-opacity"
-  "animate"                   => "attributeName calcMode keyTimes values dur repeatCount"
+  "animate"                   => "href attributeName calcMode keyTimes values dur repeatCount"
   "animateTransform"          => "attributeName type keyTimes values dur repeatCount"
   else                        => none
 }
@@ -51,7 +51,14 @@ pub fn Scene.new(picture: Str) -> Scene {
     element = Frozen.of(unclosed.pop() else panic("<{tag}> closes nothing"))
     if element.attributes.get("id") is some(id) { by_id[id] = element }
     edit parent = unclosed.last() else return Scene { by_id, shapes: painted(by_id, [element]) }
-    if element.tag.starts_with("animate") {
+    if element.tag == "animate" and element.attributes.get("href") is some(link) {
+      // It may be outside its target, but only just after it.
+      edit sibling = parent.children.last() else panic("{link} isn't modeled")
+      id = link.trim_prefix("#")
+      if sibling.attributes.get("id") != id { panic("{link} isn't modeled") }
+      sibling.edit_value(animated => { animated.tracks += player.tracks(tag) })
+      by_id[id] = sibling
+    } else if element.tag.starts_with("animate") {
       parent.tracks += player.tracks(tag)
     } else {
       parent.children.push(element)
