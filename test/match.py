@@ -83,8 +83,17 @@ def check(turn_seconds):
     resting = [end - 1.2 for end in ends]
     moments += resting + [0, loop - 1.01, loop + 0.002, loop + 8]
 
+    # Chromium only seeks to a 128th of a second after a day, so these are in whole 16ths.
+    early = [end - length + 1.3125 + step for end, length in zip(ends, lengths) for step in (1, 3, 5)]
+    day = loop * math.ceil(86_400 / loop)
+    moments += early + [day + moment for moment in early]
+
+    frames = dict(zip(moments, play(moments), strict=True))
+    for moment in early:
+        assert frames[day + moment] == frames[moment], moment
+
     busiest = 0
-    for moment, frame in zip(moments, play(moments), strict=True):
+    for moment, frame in frames.items():
         seconds = moment % loop
         turn = sum(end <= seconds for end in ends)
 
