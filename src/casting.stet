@@ -26,45 +26,57 @@ pub fn cast<T: Copy>(turns: [List<Part<T>>]) -> List<List<Part<T>>> {
   actors.filter(parts => not parts.is_empty())
 }
 
-// Gives each part the hindmost actor that's free, has its figure, and is in front of the earlier
-// parts that it could touch.
+// Returns the actor that plays each of a turn's parts, counting from the back.
 fn actors_for<T>(parts: [Part<T>]) -> List<Int> {
-  claim result.size == parts.size
-
-  // An actor has finished one part before it starts another.
-  claim every j in 0..parts.size {
-    every i in 0..j {
-      if result[i] == result[j] { not is_busy(parts[i], parts[j]) }
-    }
-  }
-
-  // Those that could touch keep their order.
-  claim every j in 0..parts.size {
-    every i in 0..j {
-      if may_touch(parts[i], parts[j]) { result[i] < result[j] }
-    }
-  }
-
-  // No actor changes its figure, even from one turn to the next.
-  claim every i in 0..parts.size { result[i] >= 0 and result[i] % 2 == parts[i].figure }
+  claim result.size == parts.size and is_well_cast(parts, result)
 
   var actors = List<Int>()
-  for part in parts {
-    var busy = Set<Int>(), choice = 0
-    for i, actor in actors {
-      if is_busy(parts[i], part) { busy.add(actor) }
-      if may_touch(parts[i], part) { choice = max(choice, actor + 1) }
-    }
+  for i, part in parts {
+    invariant actors.size == i and is_well_cast(parts, actors)
 
-    while busy.has(choice) or choice % 2 != part.figure { choice += 1 }
-    actors.push(choice)
+    actors.push(next_actor(parts, actors, part))
   }
 
   actors
 }
 
-fn is_busy<T>(earlier: Part<T>, next: Part<T>) -> Bool { next.from <= earlier.until + rest }
+// No actor changes its figure, even from one turn to the next, or starts a part before it has
+// finished another. Parts that could touch keep their order.
+spec fn is_well_cast<T>(parts: [Part<T>], actors: [Int]) -> Bool {
+  every j in 0..actors.size {
+    actors[j] >= 0
+      and actors[j] % 2 == parts[j].figure
+      and every i in 0..j { can_follow(parts[i], actors[i], parts[j], actors[j]) }
+  }
+}
 
-fn may_touch<T>(earlier: Part<T>, next: Part<T>) -> Bool {
-  is_busy(earlier, next) and not earlier.extent.is_clear_of(next.extent)
+spec fn can_follow<T>(earlier: Part<T>, its_actor: Int, part: Part<T>, actor: Int) -> Bool {
+  if part.from <= earlier.until {
+    its_actor != actor and (its_actor < actor or earlier.extent.is_clear_of(part.extent))
+  }
+}
+
+// Returns the hindmost actor that's free, has a part's figure, and is in front of those that it
+// could touch. `actors` play the parts before it.
+fn next_actor<T>(parts: [Part<T>], actors: [Int], part: Part<T>) -> Int {
+  require actors.size <= parts.size
+  claim result >= 0 and result % 2 == part.figure
+  claim every i in 0..actors.size { can_follow(parts[i], actors[i], part, result) }
+
+  var busy = List<Int>(), choice = 0
+  for i, actor in actors {
+    invariant choice >= 0
+    invariant every k in 0..i {
+      if part.from <= parts[k].until {
+        busy.has(actors[k]) and (actors[k] < choice or parts[k].extent.is_clear_of(part.extent))
+      }
+    }
+
+    if part.from > parts[i].until + rest { continue }
+    busy.push(actor)
+    if not parts[i].extent.is_clear_of(part.extent) { choice = max(choice, actor + 1) }
+  }
+
+  while busy.has(choice) or choice % 2 != part.figure { choice += 1 }
+  choice
 }
