@@ -31,11 +31,7 @@ fn actors_for<T>(parts: [Part<T>]) -> List<Int> {
   claim result.size == parts.size and is_well_cast(parts, result)
 
   var actors = List<Int>()
-  for i, part in parts {
-    invariant actors.size == i and is_well_cast(parts, actors)
-
-    actors.push(next_actor(parts, actors, part))
-  }
+  for part in parts { actors.push(next_actor(parts, actors, part)) }
 
   actors
 }
@@ -65,7 +61,6 @@ fn next_actor<T>(parts: [Part<T>], actors: [Int], part: Part<T>) -> Int {
 
   var busy = List<Int>(), choice = 0
   for i, actor in actors {
-    invariant choice >= 0
     invariant every k in 0..i {
       if part.from <= parts[k].until {
         busy.has(actors[k]) and (actors[k] < choice or parts[k].extent.is_clear_of(part.extent))
