@@ -308,6 +308,77 @@ test "a game that's too long for its turn is sped up, and its goals come sooner"
   )
 }
 
+test "a spore that's placed or dropped has the same game in every release" with scenarios {
+  (arguments, spore, goal, verdict) = each(
+    (
+      "--spore 20,10 --turn 30",
+      "20,10",
+      "5.75 s: amber in the left goal, 0-1",
+      "amber wins 0-1, loop 30",
+    ),
+    (
+      "--spore 90,50 --turn 30 --out slide.svg",
+      "90,50",
+      "4.24 s: amber in the right goal, 0-1",
+      "amber wins 0-1, loop 30",
+    ),
+    (
+      "--seed 367",
+      "44.554,7.329",
+      "9.36 s: amber in the left goal, 0-1",
+      "amber wins 0-1, loop 19",
+    ),
+    ("--seed 741", "40.183,63.991", "9.01 s: ruby in the left goal, 1-0", "ruby wins 1-0, loop 20"),
+    (
+      "--seed 84",
+      "65.753,56.073",
+      "8.23 s: amber in the right goal, 0-1",
+      "amber wins 0-1, loop 20",
+    ),
+  )
+  expect_report(arguments, "spore 1 at {spore}\n{goal}\n{verdict} s")
+}
+
+test "a seed's match of nine" with scenarios {
+  expect_report(
+    "--seed 3 --match 9",
+    """
+      spore 1 at 72.517,43.56
+      6.50 s: amber in the right goal, 0-1
+      spore 2 at 1.174,47.221
+      21.61 s: ruby in the left goal, 1-1
+      spore 3 at 14.33,66.048
+      49.30 s: ruby in the left goal, 2-1
+      spore 4 at 78.219,14.98
+      73.15 s: ruby in the right goal, 3-1
+      spore 5 at 3.475,40.391
+      89.74 s: ruby in the left goal, 4-1
+      spore 6 at 18.756,6.426
+      117.07 s: amber in the left goal, 4-2
+      spore 7 at 31.513,11.966
+      141.08 s: amber in the left goal, 4-3
+      spore 8 at 83.49,46.471
+      159.87 s: amber in the right goal, 4-4
+      spore 9 at 24.659,29.262
+      181.11 s: amber in the left goal, 4-5
+      amber wins 4-5, loop 199 s
+      """,
+  )
+}
+
+test "a match of hurried turns can be a draw" with scenarios {
+  expect_report(
+    "--spore 20,10 --spore 90,20 --turn 10",
+    """
+      spore 1 at 20,10
+      3.04 s: amber in the left goal, 0-1
+      spore 2 at 90,20
+      12.30 s: ruby in the right goal, 1-1
+      draw 1-1, loop 23 s
+      """,
+  )
+}
+
 test "--turn takes only a whole number from 10 to 60" with scenarios {
   seconds = each("9", "61", "30.5", "0", "-30", "30s", "ten", "99999999999999999999", "")
   with_tool(() => {
