@@ -4,8 +4,8 @@
 None.
 
 ## What must always hold
-1. Every mushroom stands on both the ring and the chalk, at every moment of every turn. Within a
-   millimeter is exact enough.
+1. Every mushroom stands on both the ring and the chalk, at every moment of every turn and every
+   loop. Within a millimeter is exact enough.
 2. Every crossing of ring and chalk has its mushroom, and only one. A ring that lies along a circle
    doesn't cross it.
 3. When the ring first touches a line, one ruby and one amber mushroom set off, and no mushroom
@@ -28,6 +28,7 @@ None.
 
 ## Other rules
 - A mushroom stands on the crossing with its foot, and is drawn upright.
+- A window has no script.
 - At a junction, a mushroom that runs straight on keeps its color, and a single branch takes the
   color of the one that leads into it. Two that set off in opposite directions are ruby and amber.
 - Where two mushrooms meet and the chalk leads on away from the spore, it still has a crossing, so

@@ -40,6 +40,14 @@ with three seconds of full time, when the border's jewels shine for the winner.
     24.83 s: ruby and amber in the left goal, 1-2
     amber wins 1-2, loop 47 s
 
+A match plays about as smoothly as one spore. These are the frames a second that slow/frame_rate.py
+measured in Chromium 156, at 1280 by 720, on four cores with no GPU:
+
+| The game in `--seed 3 --match 9` | As one spore | In the match of nine |
+|-|-|-|
+| The first turn | 38 | 38 |
+| The ninth, after a day of looping | 41 | 38 |
+
 ## Turns of a fixed length
 
 A turn lasts from 16 to 26 seconds, depending on where its spore lands. `--turn S` makes every turn
@@ -86,6 +94,8 @@ Proved, for every spore and in every turn:
 - The first two mushrooms from a first touch have different colors, and one that turns a corner keeps
   its color. Finding which mushrooms arrive at a spot, and the colors at other junctions, are only
   tested.
+- Mushrooms share a few SVG elements, and so do flashes and puffs. No element is chosen for two of a
+  turn's things at once, or for two colors or shapes. Joining their keyframes is only tested.
 
 The proofs cover the game's numbers, and not what comes before or after. These are only tested:
 - Reading the options, and passing them on to the game.
@@ -115,6 +125,7 @@ follows every group, `use` and transform, and refuses markup that it doesn't kno
 - `--turn` changes nothing in a window but its times, so the spores, the glass, the goals and the
   winner are the same. Each goal glows until the turn's last second or so.
 - The loop ends as it began, and repeats for ever.
+- A match has little more to animate than one spore, and paints no other turn's ring or trails.
 - Windows that differ in seed, spores or `--turn` share no id, and each links only to its own. Their
   ids start with a 64-bit digest of those options.
 
@@ -122,16 +133,17 @@ Also tested: a first touch brings a ruby and an amber, colors pass on as NOTES.m
 matches a plain model that works in whole numbers. Most tests use generated spores. Those for
 crossings, colors, goals and the report also use spores that lie on or just beside the markings.
 
-If Chromium is installed, test/browser.py plays one window in it, test/match.py plays a match of
-nine with the usual, the shortest and the longest turns, and test/pixels.py checks the pixels of one
-frame. test/page.py pastes eight windows into one page, and compares the pixels of each with its own
-alone. No other browser has been tried.
+If Chromium is installed, test/browser.py plays one window in it, and test/match.py plays a match of
+nine with the usual, the shortest and the longest turns, both at the start and after skipping ahead
+a day. test/pixels.py checks the pixels of one frame. test/page.py pastes eight windows into one
+page, and compares the pixels of each with its own alone. slow/frame_rate.py takes minutes, and is
+run by hand. No other browser has been tried.
 
 ## Where things are
 
-In src/, runs.stet finds the crossings, teams.stet colors them, and mushrooms.stet animates them.
-schedule.stet lays out the turns, goals.stet decides which goals count, and score.stet adds them up
-for the scoreboard and the report. exposure.stet finds the green that shows of each pane, and
-window.stet puts the layers together. The main rule's claims are on `route` in mushrooms.stet and
-`find` in runs.stet, and their lemmas are in src/proofs/. NOTES.md has the rules, and the choices
-that SPEC.md left open.
+In src/, runs.stet finds the crossings, teams.stet colors them, and mushrooms.stet animates them,
+with elements that casting.stet shares out. schedule.stet lays out the turns, goals.stet decides
+which goals count, and score.stet adds them up for the scoreboard and the report. exposure.stet finds
+the green that shows of each pane, and window.stet puts the layers together. The main rule's claims
+are on `route` in mushrooms.stet and `find` in runs.stet, and their lemmas are in src/proofs/.
+NOTES.md has the rules, and the choices that SPEC.md left open.
