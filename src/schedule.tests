@@ -102,17 +102,18 @@ fn painting_at(shapes: [Shape], seconds: F64) -> Int {
 }
 
 // In every frame, a browser works on each animation and each copy of a shape, hidden or not. A turn
-// may add a few of its own, for its ring, spore, trails, goals and lamp.
+// may add a few of its own, for its ring, spore, trails, goals and lamp. The turns may also need
+// a few more actors between them than any does alone, however many turns there are.
 fn expect_little_more_work_than_alone(spores: Spores, turn_seconds: TurnSeconds?) {
   picture = window.draw(spores, 1, turn_seconds)
   windows = spores.map(spore => window.draw([spore], 1, turn_seconds))
   expect windows.any(
-    alone => picture.count("<animate") <= alone.count("<animate") + 20 * spores.size
+    alone => picture.count("<animate") <= alone.count("<animate") + 50 + 15 * spores.size
   )
 
   (shapes, starts) = (without_trimmings(Scene(picture)), model.starts(spores, turn_seconds))
   each_alone = windows.map(alone => without_trimmings(Scene(alone)))
-  expect each_alone.any(alone => shapes.size <= alone.size + 40 * spores.size)
+  expect each_alone.any(alone => shapes.size <= alone.size + 160 + 22 * spores.size)
   for i, alone in each_alone {
     expect painting_at(shapes, starts[i] + 6.382) == painting_at(alone, 6.382)
   }
