@@ -15,6 +15,13 @@ test "--out saves what would have been printed" with scenarios {
   })
 }
 
+test "-s and -o are short for --seed and --out" with scenarios {
+  with_tool(() => {
+    expect run_command("-s 12 -o window.svg") == CommandResult {}
+    expect read_file("window.svg") == run_command("--seed 12").stdout
+  })
+}
+
 test "a window that can't be saved is reported" with scenarios {
   with_tool(() => {
     expect run_command("-o nowhere/a.svg") == CommandResult {
@@ -142,6 +149,65 @@ test "one spore has a report too, and no full time" with scenarios {
   )
 }
 
+test "with no other option, the report is of seed 1's first spore" with scenarios {
+  with_tool(() => {
+    expect run_command("--report") == CommandResult {
+      stdout: """
+        spore 1 at 73.807,35.39
+        6.20 s: ruby and amber in the right goal, 1-1
+        draw 1-1, loop 19 s
+
+        """,
+    }
+  })
+}
+
+test "a negative seed drops spores too" with scenarios {
+  expect_report(
+    "--seed -5 --match 2",
+    """
+      spore 1 at 50.042,19.65
+      9.53 s: amber in the left goal, 0-1
+      spore 2 at 84.473,48.31
+      21.85 s: amber in the right goal, 0-2
+      amber wins 0-2, loop 41 s
+      """,
+  )
+}
+
+test "a spore is placed to the nearest millimeter" with scenarios {
+  expect_report(
+    "--spore 20.0004,9.9996",
+    """
+      spore 1 at 20,10
+      5.75 s: amber in the left goal, 0-1
+      amber wins 0-1, loop 22 s
+      """,
+  )
+}
+
+test "a spore between the posts scores for both colors as it lands" with scenarios {
+  expect_report(
+    "--spore 0,34",
+    """
+      spore 1 at 0,34
+      1.00 s: ruby and amber in the left goal, 1-1
+      draw 1-1, loop 23 s
+      """,
+  )
+}
+
+test "one spore is sped up to fit the shortest turn" with scenarios {
+  expect_report(
+    "--spore 90,50 --turn 10",
+    """
+      spore 1 at 90,50
+      2.39 s: amber in the right goal, 0-1
+      amber wins 0-1, loop 10 s
+      """,
+  )
+}
+
 test "either goal can count for either color" with scenarios {
   expect_report(
     "--spore 20,10 --spore 90,20 --spore 30,60",
@@ -211,6 +277,8 @@ test "there's no report if saving fails or an option is wrong" with scenarios {
   (arguments, exit_code, word) = each(
     ("--match 3 --out missing/match.svg", 1, "missing"),
     ("--match 10", 2, "--match"),
+    ("--spore 105.001,34", 2, "--spore"),
+    ("--seed toadstool", 2, "--seed"),
     ("--match 2 --spore 20,10 --spore 90,20 --spore 30,60", 2, "--spore"),
   )
   with_tool(() => {
