@@ -1,5 +1,5 @@
 // After the last turn, the border's jewels shine in the winner's color.
-import ./animation { cue }
+import ./animation { at_time }
 import ./border { Jewel }
 import ./goals
 import ./palette { lead }
@@ -12,11 +12,11 @@ import ./teams { Team }
 pub fn draw(plan: Schedule) -> Text {
   winner = Score(goals.all_that_count(plan)).winner()
   (whistle, end) = (F64(plan.seconds - full_time_seconds), F64(plan.seconds))
-  fade = animation.tween_loop(plan.seconds, "opacity", [
-    cue(whistle, "0"),
-    cue(whistle + 0.2, "1"),
-    cue(end - 1, "1"),
-    cue(end, "0"),
+  fade = animation.tween(plan, "opacity", [
+    at_time(whistle, "0"),
+    at_time(whistle + 0.2, "1"),
+    at_time(end - 1, "1"),
+    at_time(end, "0"),
   ])
 
   // A hidden jewel's halo would show around the scoreboard.

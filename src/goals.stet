@@ -1,5 +1,5 @@
 // Decides who scores, and draws the nets and their glow.
-import ./animation { cue, key }
+import ./animation { at_radius, at_time }
 import ./border
 import ./exposure
 import ./geometry { Point, bearing, point }
@@ -111,49 +111,52 @@ spec fn is_between_posts(end: End, place: Point) -> Bool {
   place.x == (if end is :left { 0.0 } else { 105_000.0 }) and 30_340 <= place.y <= 37_660
 }
 
-pub fn draw(turns: [Turn]) -> Text {
+pub fn draw(plan: Schedule) -> Text {
   """
     <defs>
     {ruby_blaze()}
     {amber_blaze()}
     </defs>
-    {End.all.map(end => draw_end(turns, end)).join("\n")}
+    {End.all.map(end => draw_end(plan, end)).join("\n")}
     """
 }
 
 // A goal is drawn with the middle of its line at the origin, and the pitch to the right.
-fn draw_end(turns: [Turn], end: End) -> Text {
+fn draw_end(plan: Schedule, end: End) -> Text {
   net = "x=\"{-net_depth}\" y=\"{-half_goal_width}\" width=\"{net_depth}\" height=\"{2 * half_goal_width}\""
   """
     <g transform="translate({svg.pair(end.at(0, 0))}) scale({end.inward},1)">
     <rect {net} fill="#7d9c9a"/>
-    {turns.map(turn => glow(turn, end)).join("\n")}
+    {plan.turns.map(turn => glow(plan, turn, end)).join("\n")}
     <path d="{mesh()}" fill="none" stroke="{lead}" stroke-width="130"/>
     <rect {net} fill="none" stroke="{lead}" stroke-width="{exposure.net_lead}"/>
-    {turns.map(turn => football(turn, end)).join("")}</g>
+    {plan.turns.map(turn => football(plan, turn, end)).join("")}</g>
     """
 }
 
-fn glow(turn: Turn, end: End) -> Text {
+fn glow(plan: Schedule, turn: Turn, end: End) -> Text {
   goal = lit(turn, end)
   halves = "<use href=\"#{goal.upper.name}-blaze\" transform=\"scale(1,-1)\"/><use href=\"#{goal.lower.name}-blaze\"/>"
-  "<g class=\"{end.name}-goal\" opacity=\"0\">{while_glowing(turn, goal)}{halves}</g>"
+  "<g class=\"{end.name}-goal\" opacity=\"0\">{while_glowing(plan, turn, goal)}{halves}</g>"
 }
 
 // Returns a line that puts a ball in the net, or nothing if this goal has none in this turn.
-fn football(turn: Turn, end: End) -> Text {
-  if turn.is_alone() { return "" }
+fn football(plan: Schedule, turn: Turn, end: End) -> Text {
+  if not plan.is_match { return "" }
   goal = that_count(turn).first_where(counted => counted.end == end) else return ""
   place = "translate({-net_depth / 2 - 150},0) scale(0.56)"
   ball = "<g transform=\"{place}\" stroke=\"{lead}\">{border.football(point(0, 0))}</g>"
-  "<g class=\"football\" opacity=\"0\">{while_glowing(turn, goal)}{ball}</g>\n"
+  "<g class=\"football\" opacity=\"0\">{while_glowing(plan, turn, goal)}{ball}</g>\n"
 }
 
-fn while_glowing(turn: Turn, goal: Goal) -> Text {
-  rise = animation.cues(turn, [key(goal.radius, "0"), key(goal.radius + 900, "1")])
+fn while_glowing(plan: Schedule, turn: Turn, goal: Goal) -> Text {
   over = F64(turn.end())
-  fade = [cue(over - fade_seconds, "1"), cue(over, "0")]
-  animation.tween_loop(turn.loop_seconds, "opacity", rise + fade)
+  animation.tween(plan, "opacity", [
+    at_radius(turn, goal.radius, "0"),
+    at_radius(turn, goal.radius + 900, "1"),
+    at_time(over - fade_seconds, "1"),
+    at_time(over, "0"),
+  ])
 }
 
 // A blaze is the lower half of a glowing goal. Amber's is a pool of light, rays over the pitch, and

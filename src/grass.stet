@@ -1,7 +1,7 @@
 // Colors the panes, and lights each one as each ring passes over it.
 import colors { Color }
 import random { Rng }
-import ./animation { Cue, key }
+import ./animation { Cue, at_radius }
 import ./convex
 import ./exposure
 import ./geometry { Point }
@@ -31,7 +31,7 @@ const highlights: List<(F64, F64)> = [
   (0.75, 0.7),
 ]
 
-pub fn draw(schedule: Schedule, seed: Int) -> Text {
+pub fn draw(plan: Schedule, seed: Int) -> Text {
   // The spores come from the seed's streams 0 and below.
   var rng = random.stream(seed, 1), drawn = List<Text>()
   panes = leading.cut(edit rng)
@@ -41,14 +41,9 @@ pub fn draw(schedule: Schedule, seed: Int) -> Text {
     if exposures[i].is_hidden { continue }
 
     // A pane that shows only its lead has nothing to light.
-    cues = schedule.turns.flat_map(turn => lighting(turn, exposures[i].green, green))
+    cues = plan.turns.flat_map(turn => lighting(turn, exposures[i].green, green))
     id = "pane{i}"
-    light = if cues.is_empty() {
-      ""
-    } else {
-      animation.tween_other(schedule.seconds, id, "fill", cues)
-    }
-
+    light = if cues.is_empty() { "" } else { animation.tween(plan, "fill", cues, target: id) }
     drawn.push(glaze(pane, id, green, highlight, light))
   }
 
@@ -94,12 +89,12 @@ fn passage_over(ring: Ring, pieces: [List<Point>]) -> Passage? {
 // that, and then cools slowly.
 fn lighting(turn: Turn, pieces: [List<Point>], green: Green) -> List<Cue> {
   Passage { reached, left } = passage_over(turn.ring, pieces) else return []
-  animation.cues(turn, [
-    key(reached, "{green.color()}"),
-    key((reached + left) / 2, "{green.lit(1).color()}"),
-    key(left + F64(afterglow) / 4, "{green.lit(0.45).color()}"),
-    key(left + F64(afterglow), "{green.color()}"),
-  ])
+  [
+    at_radius(turn, reached, "{green.color()}"),
+    at_radius(turn, (reached + left) / 2, "{green.lit(1).color()}"),
+    at_radius(turn, left + F64(afterglow) / 4, "{green.lit(0.45).color()}"),
+    at_radius(turn, left + F64(afterglow), "{green.color()}"),
+  ]
 }
 
 // Sunlight makes a green brighter, richer and yellower. `share` runs from 0 to 1.

@@ -1,5 +1,5 @@
 // Draws the mushrooms, and moves each along its run in step with the ring.
-import ./animation { Cue, key }
+import ./animation { Cue, at_radius }
 import ./casting { Part }
 import ./geometry { Extent, Marking, Point, Stroke, between, blend, distance }
 import ./palette { lead }
@@ -7,7 +7,7 @@ import ./pitch
 import ./proofs/strokes { is_piece, is_true_step }
 import ./ring { Ring }
 import ./runs
-import ./schedule { Turn }
+import ./schedule { Schedule, Turn }
 import ./svg
 import ./teams { Mushroom, Team }
 
@@ -20,13 +20,13 @@ const tolerance: F64 = 0.4
 // feet are farther apart than that, along the pitch or across it.
 const figure_size: F64 = 7000
 
-pub fn draw(turns: [Turn]) -> Text {
-  actors = casting.cast(turns.map(turn => runners(turn)))
+pub fn draw(plan: Schedule) -> Text {
+  actors = casting.cast(plan.turns.map(turn => runners(turn)))
   """
     <defs>
     {Team.all.map(team => figure(team)).join("\n")}
     </defs>
-    {actors.map(parts => actor(turns[0].loop_seconds, parts)).join("\n")}
+    {actors.map(parts => actor(plan, parts)).join("\n")}
     """
 }
 
@@ -48,16 +48,16 @@ fn runner(turn: Turn, mushroom: Mushroom) -> Runner {
     from: stops[0].radius,
     until: stops[stops.size - 1].radius,
     extent: Extent(stops.map(stop => stop.place), figure_size / 2),
-    script: animation.cues(turn, stops.map(stop => key(stop.radius, svg.pair(stop.place)))),
+    script: stops.map(stop => at_radius(turn, stop.radius, svg.pair(stop.place))),
   }
 }
 
 // Between two runs, it moves unseen from the end of one to the start of the next.
-fn actor(loop_seconds: Int, parts: [Runner]) -> Text {
+fn actor(plan: Schedule, parts: [Runner]) -> Text {
   team = Team.all[parts[0].figure]
   spans = parts.map(one => (one.script[0].time, one.script[one.script.size - 1].time))
-  show = animation.shown_during(loop_seconds, spans)
-  move = animation.transform_loop(loop_seconds, "translate", parts.flat_map(one => one.script))
+  show = animation.shown_during(plan, spans)
+  move = animation.transform(plan, "translate", parts.flat_map(one => one.script))
   "<use class=\"mushroom\" href=\"#{team.name}\" visibility=\"hidden\">{show}{move}</use>"
 }
 

@@ -19,7 +19,6 @@ pub type Turn {
   pub readonly number: Int,  // from 1
   pub readonly start: Int,
   pub readonly seconds: Int,
-  pub readonly loop_seconds: Int,
   pub readonly ring: Ring,
   pub readonly mushrooms: List<Mushroom>,
 }
@@ -29,14 +28,16 @@ pub type Turn {
   // These limit how far a time can be off by rounding.
   claim 0 <= @start <= 60 * max_spores and 10 <= @seconds <= 60 and 10 <= @ring.seconds <= 60
 
-pub type Schedule { pub readonly turns: List<Turn>, pub readonly seconds: Int }
+pub type Schedule {
+  pub readonly turns: List<Turn>,
+  pub readonly seconds: Int,    // the length of the whole loop
+  pub readonly is_match: Bool,  // one spore alone has no scoreboard, football or full time
+}
 
 pub fn Schedule.new(spores: Spores, turn_seconds: TurnSeconds? = none) -> Schedule {
   // Each spore has a turn, with the ring that it would have alone.
   claim result.turns.size == spores.size
-  claim every i, turn in result.turns {
-    turn.number == i + 1 and turn.ring == Ring(spores[i]) and turn.loop_seconds == result.seconds
-  }
+  claim every i, turn in result.turns { turn.number == i + 1 and turn.ring == Ring(spores[i]) }
 
   // A length that's chosen holds wherever the spore lands.
   claim every turn in result.turns { turn.seconds == (turn_seconds else turn.ring.seconds) }
@@ -58,23 +59,20 @@ pub fn Schedule.new(spores: Spores, turn_seconds: TurnSeconds? = none) -> Schedu
 
   rings = spores.map(spore => Ring(spore))
   lengths: List<Int> = rings.map(ring => turn_seconds else ring.seconds)
-  seconds = lengths.sum() + if rings.size > 1 { full_time_seconds } else { 0 }
+  is_match = spores.size > 1
+  seconds = lengths.sum() + if is_match { full_time_seconds } else { 0 }
   turns = List.filled_by(rings.size, i => Turn {
     number: i + 1,
     start: lengths[..i].sum(),
     seconds: lengths[i],
-    loop_seconds: seconds,
     ring: rings[i],
     mushrooms: teams.line_up(rings[i]),
   })
 
-  Schedule { turns, seconds }
+  Schedule { turns, seconds, is_match }
 }
 
 pub fn Turn.end(self) -> Int { @start + @seconds }
-
-// Whether this is its window's only turn, which then has no scoreboard, football or full time.
-pub fn Turn.is_alone(self) -> Bool { @loop_seconds == @seconds }
 
 // Returns how long the ring takes to reach its last radius, once the spore has landed. It hurries
 // if the turn is too short for it, and otherwise the turn rests for any time that's left.

@@ -1,5 +1,5 @@
 // The scoreboard, which is set into the top border.
-import ./animation { Cue, cue }
+import ./animation { Cue, at_time }
 import ./border
 import ./geometry { Point, point }
 import ./goals { Goal }
@@ -128,15 +128,15 @@ fn lamp(plan: Schedule, turn: Turn) -> Text {
 fn shown(plan: Schedule, class: Str, from: F64, until: F64, markup: Str) -> Text {
   end = F64(plan.seconds)
   var cues = List<Cue>()
-  if from > 0 { cues += [cue(from, "0"), cue(from, "1")] }
+  if from > 0 { cues += [at_time(from, "0"), at_time(from, "1")] }
   if until < end {
-    cues += [cue(until, "1"), cue(until, "0")]
+    cues += [at_time(until, "1"), at_time(until, "0")]
   } else {
-    cues += [cue(end - 1, "1"), cue(end - 0.5, "0")]
+    cues += [at_time(end - 1, "1"), at_time(end - 0.5, "0")]
   }
 
-  if from == 0 { cues += [cue(end - 0.5, "0"), cue(end, "1")] }
-  fade = animation.tween_loop(plan.seconds, "opacity", cues)
+  if from == 0 { cues += [at_time(end - 0.5, "0"), at_time(end, "1")] }
+  fade = animation.tween(plan, "opacity", cues)
   "<g class=\"{class}\" opacity=\"{cues[0].value}\">{fade}{markup}</g>"
 }
 

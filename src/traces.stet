@@ -1,11 +1,11 @@
 // What the mushrooms leave behind: color in the chalk, a flash where they burst out, and a puff of
 // spores where they vanish.
-import ./animation { Cue, cues, key, transform_loop, tween, tween_loop }
+import ./animation { Cue, at_radius, transform, tween }
 import ./casting { Part }
 import ./geometry { Extent, Point, bearing }
 import ./palette
 import ./ring { afterglow }
-import ./schedule { Turn }
+import ./schedule { Schedule, Turn }
 import ./svg
 import ./teams { Team }
 
@@ -16,16 +16,16 @@ type Spark = flash | puff
 
 data Script { place: List<Cue>, opacity: List<Cue>, scale: List<Cue> }
 
-pub fn draw(turns: [Turn]) -> Text {
-  wakes = turns.map(turn => {
-    animation.while_growing(turn, Team.all.map(team => trails(turn, team)).join("\n"))
+pub fn draw(plan: Schedule) -> Text {
+  wakes = plan.turns.map(turn => {
+    animation.while_growing(plan, turn, Team.all.map(team => trails(plan, turn, team)).join("\n"))
   })
 
-  actors = casting.cast(turns.map(turn => sparks(turn)))
+  actors = casting.cast(plan.turns.map(turn => sparks(turn)))
   """
     {wakes.join("\n")}
     <defs>{flash()}{puff()}</defs>
-    {actors.map(parts => actor(turns[0].loop_seconds, parts)).join("\n")}
+    {actors.map(parts => actor(plan, parts)).join("\n")}
     """
 }
 
@@ -50,12 +50,13 @@ fn only_in(places: [Point], others: [Point]) -> List<Point> {
 
 // All of a team's runs are painted at once, with a gradient that's clear except in a band just
 // inside the ring. So each trail ends exactly at its mushroom, without keyframes of its own.
-fn trails(turn: Turn, team: Team) -> Text {
+fn trails(plan: Schedule, turn: Turn, team: Team) -> Text {
   (ring, id) = (turn.ring, turn.id("{team.name}-wake"))
   runs = turn.mushrooms.filter(mushroom => mushroom.team == team).map(mushroom => mushroom.run)
   (last, band) = (ring.last_radius(), F64(afterglow))
-  outer = tween(turn, "r", [key(0, "0"), key(last, svg.number(last))])
-  inner = tween(turn, "fr", [key(band, "0"), key(last, svg.number(last - band))])
+  outer = tween(plan, "r", [at_radius(turn, 0, "0"), at_radius(turn, last, svg.number(last))])
+  inner =
+    tween(plan, "fr", [at_radius(turn, band, "0"), at_radius(turn, last, svg.number(last - band))])
   color = "stop-color=\"{palette.tones(team).body}\""
   """
     <radialGradient id="{id}" class="wake" gradientUnits="userSpaceOnUse" cx="{ring.spore.x}" cy="{ring.spore.y}" r="0">{outer}{inner}
@@ -69,20 +70,29 @@ fn spark(turn: Turn, kind: Spark, place: Point) -> Part<Script> {
   start = turn.ring.radius_at(place)
   (soon, end) = (start + spark_life / 4, start + spark_life)
   script = Script {
-    place: cues(turn, [key(start, svg.pair(place)), key(end, svg.pair(place))]),
-    opacity: cues(turn, [key(start, "0"), key(start + 1, "1"), key(soon, "1"), key(end, "0")]),
-    scale: cues(turn, [key(start, "0.3"), key(soon, "0.8"), key(end, "1.2")]),
+    place: [start, end].map(radius => at_radius(turn, radius, svg.pair(place))),
+    opacity: [
+      at_radius(turn, start, "0"),
+      at_radius(turn, start + 1, "1"),
+      at_radius(turn, soon, "1"),
+      at_radius(turn, end, "0"),
+    ],
+    scale: [
+      at_radius(turn, start, "0.3"),
+      at_radius(turn, soon, "0.8"),
+      at_radius(turn, end, "1.2"),
+    ],
   }
 
   // Sparks are all one color, so it doesn't matter which is in front, or how far they spread.
   Part { figure: Int(kind), from: start, until: end, extent: Extent([place]), script }
 }
 
-fn actor(loop_seconds: Int, parts: [Part<Script>]) -> Text {
+fn actor(plan: Schedule, parts: [Part<Script>]) -> Text {
   kind = Spark.all[parts[0].figure].name
-  move = transform_loop(loop_seconds, "translate", parts.flat_map(part => part.script.place))
-  fade = tween_loop(loop_seconds, "opacity", parts.flat_map(part => part.script.opacity))
-  spread = transform_loop(loop_seconds, "scale", parts.flat_map(part => part.script.scale))
+  move = transform(plan, "translate", parts.flat_map(part => part.script.place))
+  fade = tween(plan, "opacity", parts.flat_map(part => part.script.opacity))
+  spread = transform(plan, "scale", parts.flat_map(part => part.script.scale))
   "<g class=\"{kind}\">{move}<use href=\"#{kind}\" opacity=\"0\">{fade}{spread}</use></g>"
 }
 

@@ -1,7 +1,7 @@
 // Puts the window together, from the back to the front. One SVG unit is a millimeter of pitch.
 import codec
 import sha256
-import ./animation { key, transform, tween, while_growing }
+import ./animation { at_radius, transform, tween, while_growing }
 import ./border { margin }
 import ./exposure
 import ./full_time
@@ -20,8 +20,7 @@ import ./traces
 // give the same window.
 pub fn draw(spores: Spores, seed: Int, turn_seconds: TurnSeconds? = none) -> Text uses nothing {
   plan = Schedule(spores, turn_seconds)
-  turns = plan.turns
-  trimmings = if turns.size > 1 { "{full_time.draw(plan)}\n{scoreboard.draw(plan)}\n" } else { "" }
+  trimmings = if plan.is_match { "{full_time.draw(plan)}\n{scoreboard.draw(plan)}\n" } else { "" }
   (width, height) = (F64(pitch.length) + 2 * margin, F64(pitch.width) + 2 * margin)
   markup = """
     <svg xmlns="http://www.w3.org/2000/svg" viewBox="{-margin} {-margin} {width} {height}" stroke-linejoin="round">
@@ -29,13 +28,13 @@ pub fn draw(spores: Spores, seed: Int, turn_seconds: TurnSeconds? = none) -> Tex
     <desc>A fairy ring spreads over a stained glass football pitch, from {origins(spores)}.</desc>
     <rect x="{-margin}" y="{-margin}" width="{width}" height="{height}" fill="{lead}"/>
     {grass.draw(plan, seed)}
-    {goals.draw(turns)}
+    {goals.draw(plan)}
     {chalk()}
-    {traces.draw(turns)}
-    {widening_rings(turns)}
+    {traces.draw(plan)}
+    {widening_rings(plan)}
     {border.draw()}
-    {turns.map(turn => landing_spore(turn)).join("\n")}
-    {trimmings}{mushrooms.draw(turns)}
+    {plan.turns.map(turn => landing_spore(plan, turn)).join("\n")}
+    {trimmings}{mushrooms.draw(plan)}
     </svg>
 
     """
@@ -65,22 +64,22 @@ fn chalk() -> Text {
 }
 
 // A ring shows only on the grass. It has no size before its turn, and rests beyond the grass after.
-fn widening_rings(turns: [Turn]) -> Text {
+fn widening_rings(plan: Schedule) -> Text {
   (width, height) = (pitch.length + 2 * pitch.apron, pitch.width + 2 * pitch.apron)
   """
     <defs>
     <clipPath id="grass"><rect x="{-pitch.apron}" y="{-pitch.apron}" width="{width}" height="{height}"/></clipPath>
-    {turns.map(turn => widening_circle(turn)).join("\n")}
+    {plan.turns.map(turn => widening_circle(plan, turn)).join("\n")}
     </defs>
     <g clip-path="url(#grass)">
-    {turns.map(turn => while_growing(turn, thread(turn.id("ring")))).join("\n")}
+    {plan.turns.map(turn => while_growing(plan, turn, thread(turn.id("ring")))).join("\n")}
     </g>
     """
 }
 
-fn widening_circle(turn: Turn) -> Text {
+fn widening_circle(plan: Schedule, turn: Turn) -> Text {
   (spore, last, id) = (turn.ring.spore, turn.ring.last_radius(), turn.id("ring"))
-  widen = tween(turn, "r", [key(0, "0"), key(last, svg.number(last))])
+  widen = tween(plan, "r", [at_radius(turn, 0, "0"), at_radius(turn, last, svg.number(last))])
   "<circle id=\"{id}\" class=\"ring\" cx=\"{spore.x}\" cy=\"{spore.y}\" r=\"0\" fill=\"none\">{widen}</circle>"
 }
 
@@ -96,14 +95,18 @@ fn thread(id: Str) -> Text {
 
 // The spore appears almost at once, while it's large. It shrinks as it falls away from the viewer,
 // and fades once its ring has gone.
-fn landing_spore(turn: Turn) -> Text {
+fn landing_spore(plan: Schedule, turn: Turn) -> Text {
   (first, last) = (F64(ring.first_radius), turn.ring.last_radius())
-  fall = transform(turn, "scale", [key(first, "5"), key(first / 4, "3"), key(0, "1")])
-  fade = tween(turn, "opacity", [
-    key(first, "0"),
-    key(first * 0.9, "1"),
-    key(last - F64(ring.afterglow), "1"),
-    key(last, "0"),
+  fall = transform(plan, "scale", [
+    at_radius(turn, first, "5"),
+    at_radius(turn, first / 4, "3"),
+    at_radius(turn, 0, "1"),
+  ])
+  fade = tween(plan, "opacity", [
+    at_radius(turn, first, "0"),
+    at_radius(turn, first * 0.9, "1"),
+    at_radius(turn, last - F64(ring.afterglow), "1"),
+    at_radius(turn, last, "0"),
   ])
   """
     <g transform="translate({svg.pair(turn.ring.spore.place())})"><g opacity="0">{fade}{fall}
