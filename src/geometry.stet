@@ -24,6 +24,14 @@ pub fn Extent.new(places: [Point], margin: F64 = 0) -> Extent {
   Extent { low: low - point(margin, margin), high: high + point(margin, margin) }
 }
 
+// Returns the point that is a share of the way along it, and a share of the way down it.
+pub fn Extent.at(self, along: F64, down: F64) -> Point {
+  @low + (@high - @low) * point(along, down)
+}
+
+// They go clockwise from the top left.
+pub fn Extent.corners(self) -> List<Point> { [@at(0, 0), @at(1, 0), @at(1, 1), @at(0, 1)] }
+
 pub fn Extent.is_clear_of(self, other: Extent) -> Bool {
   @low.x > other.high.x or @low.y > other.high.y or other.low.x > @high.x or other.low.y > @high.y
 }

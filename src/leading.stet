@@ -3,7 +3,7 @@
 import math { tau }
 import random { Rng }
 import ./convex
-import ./geometry { Point, bearing, point }
+import ./geometry { Extent, Point, bearing, point }
 import ./pitch { Area, End, apron }
 
 // The family of greens that a pane is picked from.
@@ -11,8 +11,6 @@ pub type Glass = moss | emerald | lime | jade | pine
 
 // A pane is convex, and its corners go clockwise.
 pub data Pane { corners: List<Point>, glass: Glass }
-
-data Rectangle { low: Point, high: Point }
 
 // Returns the panes from the back to the front. The rose, the fans and the areas lie over others.
 pub fn cut(edit rng: Rng) -> List<Pane> {
@@ -30,12 +28,12 @@ fn surround(edit rng: Rng) -> List<Pane> {
   (length, width, depth) = (F64(pitch.length), F64(pitch.width), F64(apron))
   var panes = List<Pane>()
   for top in [-depth, width] {
-    side = Rectangle { low: point(-depth, top), high: point(length + depth, top + depth) }
+    side = Extent { low: point(-depth, top), high: point(length + depth, top + depth) }
     panes += shatter(edit rng, side, 22, 1, :pine)
   }
 
   for left in [-depth, length] {
-    side = Rectangle { low: point(left, 0), high: point(left + depth, width) }
+    side = Extent { low: point(left, 0), high: point(left + depth, width) }
     panes += shatter(edit rng, side, 1, 13, :pine)
   }
 
@@ -53,14 +51,14 @@ fn stripes(edit rng: Rng) -> List<Pane> {
       (back, front) = (stripe_edges[i - 1], stripe_edges[i])
       glass: Glass = if (i + Int(end)) % 2 == 0 { :moss } else { :emerald }
       if front > pitch.penalty_area.depth {
-        stripe = between(end.at(back, -half_width), end.at(front, half_width))
+        stripe = Extent([end.at(back, -half_width), end.at(front, half_width)])
         panes += shatter(edit rng, stripe, 2, 13, glass)
       } else {
         for side in [-1.0, 1.0] {
-          wing = between(
+          wing = Extent([
             end.at(back, side * half_width),
             end.at(front, side * pitch.penalty_area.half_width),
-          )
+          ])
           panes += shatter(edit rng, wing, 2, 3, glass)
         }
       }
@@ -70,15 +68,8 @@ fn stripes(edit rng: Rng) -> List<Pane> {
   panes
 }
 
-fn between(a: Point, b: Point) -> Rectangle { Rectangle { low: a.min(b), high: a.max(b) } }
-
-// Returns the point that is a share of the way along a rectangle, and a share of the way down it.
-fn Rectangle.at(self, along: F64, down: F64) -> Point { @low + (@high - @low) * point(along, down) }
-
-fn Rectangle.corners(self) -> List<Point> { [@at(0, 0), @at(1, 0), @at(1, 1), @at(0, 1)] }
-
 // Breaks a rectangle into irregular panes, one for each square of a grid.
-fn shatter(edit rng: Rng, area: Rectangle, columns: Int, rows: Int, glass: Glass) -> List<Pane> {
+fn shatter(edit rng: Rng, area: Extent, columns: Int, rows: Int, glass: Glass) -> List<Pane> {
   var sites = List<Point>()
   for column in 0..columns {
     for row in 0..rows {
@@ -93,10 +84,10 @@ fn shatter(edit rng: Rng, area: Rectangle, columns: Int, rows: Int, glass: Glass
 
 // Leads an area in diamonds, with the two kinds of glass in alternate rows.
 fn quarries(end: End, area: Area, deep: Int, wide: Int, kinds: [Glass; 2]) -> List<Pane> {
-  bounds = between(end.at(0, -area.half_width), end.at(area.depth, area.half_width))
+  bounds = Extent([end.at(0, -area.half_width), end.at(area.depth, area.half_width)])
 
   // The cells are cut as squares on their corners, and then stretched to fit the area.
-  grid = Rectangle { low: point(0, 0), high: point(F64(2 * deep), F64(2 * wide)) }
+  grid = Extent { low: point(0, 0), high: point(F64(2 * deep), F64(2 * wide)) }
   var sites = List<Point>()
   for column in 0..=2 * deep {
     for row in column % 2..=2 * wide by 2 { sites.push(point(F64(column), F64(row))) }
@@ -109,7 +100,7 @@ fn quarries(end: End, area: Area, deep: Int, wide: Int, kinds: [Glass; 2]) -> Li
 }
 
 // Returns the Voronoi cell of a site: the part of the area that's nearer to it than to the others.
-fn cell(area: Rectangle, site: Point, sites: [Point]) -> List<Point> {
+fn cell(area: Extent, site: Point, sites: [Point]) -> List<Point> {
   var corners = area.corners()
   for other in sites {
     if other != site {

@@ -14,7 +14,7 @@ fn covers(corners: [Point], place: Point) -> Bool {
 
 test "broken glass adds up to its rectangle, with no slivers" (seed: Int) {
   var rng = random.new(seed)
-  panes = shatter(edit rng, between(point(0, 0), point(9000, 68_000)), 2, 13, :moss)
+  panes = shatter(edit rng, Extent([point(0, 0), point(9000, 68_000)]), 2, 13, :moss)
   expect panes.sum(pane => area_of(pane.corners)).is_near(9000 * 68_000, 1)
   expect panes.all(pane => area_of(pane.corners) > 1000 * 1000)
 }

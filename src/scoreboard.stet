@@ -1,7 +1,7 @@
 // The scoreboard, which is set into the top border.
 import ./animation { Cue, at_time }
 import ./border
-import ./geometry { Point, point }
+import ./geometry { Extent, Point, point }
 import ./goals { Goal }
 import ./numerals
 import ./palette { lead }
@@ -147,7 +147,6 @@ fn plaque(team: Team) -> Point {
 }
 
 fn panel(middle: Point, reach: F64, color: Str) -> Text {
-  (across, down) = (point(reach, 0), point(0, half_height))
-  corners = [-across - down, across - down, across + down, down - across]
-  border.piece(corners.map(corner => middle + corner), color)
+  half = point(reach, half_height)
+  border.piece(Extent { low: middle - half, high: middle + half }.corners(), color)
 }
