@@ -1,6 +1,6 @@
 // The frame: a band of blue glass set with jewels, and a football in each corner.
 import ./geometry { Point, bearing, distance, point, unit }
-import ./palette { lead }
+import ./palette { border_lead, chalk_white, lead }
 import ./pitch
 import ./svg
 import ./teams { Team }
@@ -29,7 +29,7 @@ pub fn draw() -> Text {
     <radialGradient id="gleam" r="0.72" fx="0.35" fy="0.3">
     <stop stop-color="#fff" stop-opacity="0.26"/><stop offset="0.6" stop-color="#446" stop-opacity="0.05"/><stop offset="1" stop-color="#001" stop-opacity="0.35"/>
     </radialGradient>
-    <g stroke="{lead}" stroke-width="340">
+    <g stroke="{lead}" stroke-width="{border_lead}">
     {pieces.join("\n")}
     </g>
     """
@@ -79,7 +79,7 @@ pub fn jewels() -> List<Jewel> {
 }
 
 pub fn football(center: Point) -> Text {
-  var pieces: List<Text> = [piece(regular(center, 2650, 40, 0), "#f1edda")]
+  var pieces: List<Text> = [piece(regular(center, 2650, 40, 0), chalk_white)]
   pieces.push(piece(regular(center, 900, 5, -0.25), "#232a44"))
   for i in 0..5 {
     turn = F64(i) / 5 - 0.25

@@ -2,12 +2,8 @@
 import ./convex { Boxed }
 import ./geometry { Point, Stroke, distance, point }
 import ./leading { Pane }
+import ./palette { chalk_lead, net_lead, pane_lead }
 import ./pitch { End, half_goal_width, net_depth }
-
-// How wide the lead is painted around a pane, around a net, and under the chalk's white.
-pub const pane_lead: F64 = 300
-pub const net_lead: F64 = 420
-pub const chalk_lead: F64 = 960
 
 // Curves are followed by straight sides, which could leave slivers where the picture has none. So
 // lead is taken to reach this much farther than it does, and green under 6 cm wide may be missed.

@@ -2,7 +2,7 @@
 import ./animation { at_time }
 import ./border { Jewel }
 import ./goals
-import ./palette { lead }
+import ./palette { border_lead, lead }
 import ./schedule { Schedule, full_time_seconds }
 import ./score { Score }
 import ./scoreboard
@@ -44,6 +44,6 @@ fn radiance(team: Team) -> Text {
 fn shining(jewel: Jewel, team: Team) -> Text {
   (x, y) = (svg.number(jewel.center.x), svg.number(jewel.center.y))
   halo = "<circle cx=\"{x}\" cy=\"{y}\" r=\"3200\" fill=\"url(#{team.name}-halo)\"/>"
-  glass = "fill=\"url(#{team.name}-shine)\" stroke=\"{lead}\" stroke-width=\"340\""
+  glass = "fill=\"url(#{team.name}-shine)\" stroke=\"{lead}\" stroke-width=\"{border_lead}\""
   "{halo}<path d=\"{svg.polygon(jewel.corners)}\" {glass}/>"
 }

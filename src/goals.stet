@@ -1,9 +1,8 @@
 // Decides who scores, and draws the nets and their glow.
 import ./animation { at_radius, at_time }
 import ./border
-import ./exposure
 import ./geometry { Point, bearing, point }
-import ./palette { lead }
+import ./palette { lead, net_lead }
 import ./pitch { End, half_goal_width, net_depth }
 import ./ring { Ring }
 import ./schedule { Schedule, Turn }
@@ -129,7 +128,7 @@ fn draw_end(plan: Schedule, end: End) -> Text {
     <rect {net} fill="#7d9c9a"/>
     {plan.turns.map(turn => glow(plan, turn, end)).join("\n")}
     <path d="{mesh()}" fill="none" stroke="{lead}" stroke-width="130"/>
-    <rect {net} fill="none" stroke="{lead}" stroke-width="{exposure.net_lead}"/>
+    <rect {net} fill="none" stroke="{lead}" stroke-width="{net_lead}"/>
     {plan.turns.map(turn => football(plan, turn, end)).join("")}</g>
     """
 }

@@ -6,7 +6,7 @@ import ./convex
 import ./exposure
 import ./geometry { Point }
 import ./leading { Glass, Pane }
-import ./palette { lead }
+import ./palette { lead, pane_lead }
 import ./ring { Ring, afterglow }
 import ./schedule { Schedule, Turn }
 import ./svg
@@ -51,7 +51,7 @@ pub fn draw(plan: Schedule, seed: Int) -> Text {
     <defs>
     {List.filled_by(highlights.size, i => sheen(i)).join("\n")}
     </defs>
-    <g stroke-width="{exposure.pane_lead}">
+    <g stroke-width="{pane_lead}">
     {drawn.join("\n")}
     </g>
     """

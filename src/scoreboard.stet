@@ -4,7 +4,7 @@ import ./border
 import ./geometry { Extent, Point, point }
 import ./goals { Goal }
 import ./numerals
-import ./palette { lead }
+import ./palette { border_lead, lead, warm_light }
 import ./pitch
 import ./schedule { Schedule, Turn }
 import ./score { Score }
@@ -26,7 +26,7 @@ data Spell { score: Score, from: F64, until: F64 }
 pub fn draw(plan: Schedule) -> Text {
   counted = goals.all_that_count(plan)
   """
-    <g class="scoreboard" stroke="{lead}" stroke-width="340">
+    <g class="scoreboard" stroke="{lead}" stroke-width="{border_lead}">
     {plan.turns.map(turn => lamp(plan, turn)).join("\n")}
     {Team.all.map(team => panel(plaque(team), plaque_half_width, palette.tones(team).body)).join("\n")}
     {spells(counted, F64(plan.seconds)).map(spell => figures(plan, spell)).join("\n")}
@@ -100,7 +100,7 @@ proof fn only_earlier_goals_count(counted: [Goal], so_far: Int, now: F64) {
 fn figures(plan: Schedule, spell: Spell) -> Text {
   ruby = numerals.outline(spell.score.ruby, plaque(:ruby))
   amber = numerals.outline(spell.score.amber, plaque(:amber))
-  glass = "<path d=\"{ruby}\" fill=\"#fffbe0\"/><path d=\"{amber}\" fill=\"{lead}\"/>"
+  glass = "<path d=\"{ruby}\" fill=\"{warm_light}\"/><path d=\"{amber}\" fill=\"{lead}\"/>"
   shown(plan, "score", spell.from, spell.until, "<g stroke=\"none\">{glass}</g>")
 }
 
@@ -110,7 +110,7 @@ fn lamp(plan: Schedule, turn: Turn) -> Text {
   reach = (half_width - 2 * plaque_half_width) / F64(count)
   middle = center + point(reach * F64(2 * turn.number - 1 - count), 0)
   bulb = border.regular(middle, 1050, 16, 0)
-  light = "<path d=\"{svg.polygon(bulb)}\" fill=\"#fffbe0\"/>"
+  light = "<path d=\"{svg.polygon(bulb)}\" fill=\"{warm_light}\"/>"
   glass = panel(middle, reach, "#182f86")
   lit = shown(
     plan,

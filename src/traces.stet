@@ -3,7 +3,7 @@
 import ./animation { Cue, at_radius, transform, tween }
 import ./casting { Part }
 import ./geometry { Extent, Point, bearing }
-import ./palette
+import ./palette { warm_light }
 import ./ring { afterglow }
 import ./schedule { Schedule, Turn }
 import ./svg
@@ -103,7 +103,7 @@ fn flash() -> Text {
     bearing(F64(i) / 16) * reach
   })
 
-  "<path id=\"flash\" d=\"{svg.polygon(corners)}\" fill=\"#fffbe0\"/>"
+  "<path id=\"flash\" d=\"{svg.polygon(corners)}\" fill=\"{warm_light}\"/>"
 }
 
 fn puff() -> Text {
@@ -112,5 +112,5 @@ fn puff() -> Text {
     "<circle cx=\"{svg.number(at.x)}\" cy=\"{svg.number(at.y)}\" r=\"380\"/>"
   })
 
-  "<g id=\"puff\" fill=\"#fffbe0\">{specks.join("")}</g>"
+  "<g id=\"puff\" fill=\"{warm_light}\">{specks.join("")}</g>"
 }

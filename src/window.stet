@@ -3,12 +3,11 @@ import codec
 import sha256
 import ./animation { at_radius, transform, tween, while_growing }
 import ./border { margin }
-import ./exposure
 import ./full_time
 import ./goals
 import ./grass
 import ./mushrooms
-import ./palette { lead }
+import ./palette { chalk_lead, chalk_white, lead }
 import ./pitch
 import ./ring
 import ./schedule { Schedule, Spores, Turn, TurnSeconds }
@@ -58,8 +57,8 @@ fn origins(spores: Spores) -> Text {
 fn chalk() -> Text {
   """
     <defs><path id="chalk" d="{svg.path_of(pitch.chalk)}" fill="none" stroke-linecap="round"/></defs>
-    <use href="#chalk" stroke="{lead}" stroke-width="{exposure.chalk_lead}"/>
-    <use href="#chalk" stroke="#f1edda" stroke-width="520"/>
+    <use href="#chalk" stroke="{lead}" stroke-width="{chalk_lead}"/>
+    <use href="#chalk" stroke="{chalk_white}" stroke-width="520"/>
     """
 }
 
