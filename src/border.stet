@@ -1,8 +1,9 @@
 // The frame: a band of blue glass set with jewels, and a football in each corner.
-import ./geometry { Point, bearing, distance, point, unit }
-import ./palette { border_lead, chalk_white, lead }
+import ./convex { regular }
+import ./geometry { Point, distance, point, unit }
+import ./ornaments { football, piece }
+import ./palette { border_lead, lead }
 import ./pitch
-import ./svg
 import ./teams { Team }
 
 const band: F64 = 4400
@@ -26,9 +27,6 @@ pub fn draw() -> Text {
   for i, bend in bends { pieces += side(bend, bends[(i + 1) % 4]) }
   for bend in bends { pieces.push(football(bend)) }
   """
-    <radialGradient id="gleam" r="0.72" fx="0.35" fy="0.3">
-    <stop stop-color="#fff" stop-opacity="0.26"/><stop offset="0.6" stop-color="#446" stop-opacity="0.05"/><stop offset="1" stop-color="#001" stop-opacity="0.35"/>
-    </radialGradient>
     <g stroke="{lead}" stroke-width="{border_lead}">
     {pieces.join("\n")}
     </g>
@@ -76,27 +74,4 @@ pub fn jewels() -> List<Jewel> {
   var found = List<Jewel>()
   for i, bend in bends { found += jewels_between(bend, bends[(i + 1) % 4]) }
   found
-}
-
-pub fn football(center: Point) -> Text {
-  var pieces: List<Text> = [piece(regular(center, 2650, 40, 0), chalk_white)]
-  pieces.push(piece(regular(center, 900, 5, -0.25), "#232a44"))
-  for i in 0..5 {
-    turn = F64(i) / 5 - 0.25
-    rim = [-0.06, -0.03, 0.0, 0.03, 0.06].map(offset => center + bearing(turn + offset) * 2650)
-    (inner, outer) = (center + bearing(turn) * 900, center + bearing(turn) * 1850)
-    pieces.push(piece([outer] + rim, "#232a44"))
-    pieces.push("<path d=\"{svg.polygon([inner, outer])}\"/>")
-  }
-
-  "<g stroke-width=\"170\">{pieces.join("")}</g>"
-}
-
-pub fn regular(center: Point, radius: F64, sides: Size, first_turn: F64) -> List<Point> {
-  List.filled_by(sides, i => center + bearing(first_turn + F64(i) / F64(sides)) * radius)
-}
-
-pub fn piece(corners: [Point], color: Str) -> Text {
-  outline = svg.polygon(corners)
-  "<path d=\"{outline}\" fill=\"{color}\"/><path d=\"{outline}\" fill=\"url(#gleam)\"/>"
 }

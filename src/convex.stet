@@ -1,10 +1,16 @@
 // Convex shapes, each given by its corners in clockwise order.
 import math { tau }
-import ./geometry { Extent, Point, distance, unit }
+import ./geometry { Extent, Point, bearing, distance, unit }
 
 // Where a cut follows a side or meets a corner, rounding leaves slivers and stubs of sides. An area
 // or a length below this is one of those.
 const negligible: F64 = 0.01
+
+// Returns a regular polygon, whose first corner is a share of a whole turn clockwise from the
+// right.
+pub fn regular(center: Point, radius: F64, sides: Size, first_turn: F64) -> List<Point> {
+  List.filled_by(sides, i => center + bearing(first_turn + F64(i) / F64(sides)) * radius)
+}
 
 data Side { from: Point, along: Point }
 

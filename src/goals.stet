@@ -1,7 +1,7 @@
 // Decides who scores, and draws the nets and their glow.
 import ./animation { at_radius, at_time }
-import ./border
 import ./geometry { Point, bearing, point }
+import ./ornaments
 import ./palette { lead, net_lead }
 import ./pitch { End, half_goal_width, net_depth }
 import ./ring { Ring }
@@ -144,7 +144,7 @@ fn football(plan: Schedule, turn: Turn, end: End) -> Text {
   if not plan.is_match { return "" }
   goal = that_count(turn).first_where(counted => counted.end == end) else return ""
   place = "translate({-net_depth / 2 - 150},0) scale(0.56)"
-  ball = "<g transform=\"{place}\" stroke=\"{lead}\">{border.football(point(0, 0))}</g>"
+  ball = "<g transform=\"{place}\" stroke=\"{lead}\">{ornaments.football(point(0, 0))}</g>"
   "<g class=\"football\" opacity=\"0\">{while_glowing(plan, turn, goal)}{ball}</g>\n"
 }
 

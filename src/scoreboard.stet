@@ -1,9 +1,10 @@
 // The scoreboard, which is set into the top border.
 import ./animation { Cue, at_time }
-import ./border
+import ./convex
 import ./geometry { Extent, Point, point }
 import ./goals { Goal }
 import ./numerals
+import ./ornaments
 import ./palette { border_lead, lead, warm_light }
 import ./pitch
 import ./schedule { Schedule, Turn }
@@ -109,7 +110,7 @@ fn lamp(plan: Schedule, turn: Turn) -> Text {
   count = plan.turns.size
   reach = (half_width - 2 * plaque_half_width) / F64(count)
   middle = center + point(reach * F64(2 * turn.number - 1 - count), 0)
-  bulb = border.regular(middle, 1050, 16, 0)
+  bulb = convex.regular(middle, 1050, 16, 0)
   light = "<path d=\"{svg.polygon(bulb)}\" fill=\"{warm_light}\"/>"
   glass = panel(middle, reach, "#182f86")
   lit = shown(
@@ -119,7 +120,7 @@ fn lamp(plan: Schedule, turn: Turn) -> Text {
     F64(turn.end()),
     panel(middle, reach, "#5aa9f5") + light,
   )
-  "<g class=\"lamp\" stroke-width=\"200\">{glass}{border.piece(bulb, "#46547f")}{lit}</g>"
+  "<g class=\"lamp\" stroke-width=\"200\">{glass}{ornaments.piece(bulb, "#46547f")}{lit}</g>"
 }
 
 // Shows something from the very instant of one time until that of another. So that the loop has no
@@ -148,5 +149,5 @@ fn plaque(team: Team) -> Point {
 
 fn panel(middle: Point, reach: F64, color: Str) -> Text {
   half = point(reach, half_height)
-  border.piece(Extent { low: middle - half, high: middle + half }.corners(), color)
+  ornaments.piece(Extent { low: middle - half, high: middle + half }.corners(), color)
 }

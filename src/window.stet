@@ -7,6 +7,7 @@ import ./full_time
 import ./goals
 import ./grass
 import ./mushrooms
+import ./ornaments
 import ./palette { chalk_lead, chalk_white, lead }
 import ./pitch
 import ./ring
@@ -31,6 +32,7 @@ pub fn draw(spores: Spores, seed: Int, turn_seconds: TurnSeconds? = none) -> Tex
     {chalk()}
     {traces.draw(plan)}
     {widening_rings(plan)}
+    {ornaments.gleam()}
     {border.draw()}
     {plan.turns.map(turn => landing_spore(plan, turn)).join("\n")}
     {trimmings}{mushrooms.draw(plan)}
