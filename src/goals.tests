@@ -1,6 +1,5 @@
-import colors
-import ./model { Place }
-import ./player { of_class, track, unprefixed }
+import ./model { Place, time_of_goal }
+import ./player { lightness, of_class, track, unprefixed }
 import ./scene { Bounds, Scene }
 import ./schedule { Spores, TurnSeconds }
 import ./spore { Spore }
@@ -11,18 +10,11 @@ fn glow_of(spore: Spore, end: End) -> Text {
   of_class(unprefixed(window.draw([spore], 1)), "{end.name}-goal")[0]
 }
 
-// Returns how many seconds the ring takes to get between an end's posts.
-fn time_of_goal(spore: Spore, end: End, turn_seconds: TurnSeconds? = none) -> F64 {
-  along = if end is :left { spore.x } else { 105_000 - spore.x }
-  across = max((spore.y - 34_000).abs() - 3660, 0)
-  1 + F64(along).hypot(F64(across)) / 6000 / model.haste(spore, turn_seconds)
-}
-
 test "a goal is dark until the ring gets between its posts, and then glows" (
   spore: Spore,
   end: End,
 ) {
-  scored = time_of_goal(spore, end)
+  scored = time_of_goal(spore, end.name)
   opacity = track(glow_of(spore, end), "opacity")
   for hundredth in 0..=100 {
     expect opacity.at((scored - 0.001) * F64(hundredth) / 100 / opacity.seconds) == [0.0]
@@ -35,7 +27,7 @@ test "a goal is dark until the ring gets between its posts, and then glows" (
 }
 
 fn expect_to_glow_until_the_turn_ends(spore: Spore, end: End, turn_seconds: TurnSeconds) {
-  (scored, over) = (time_of_goal(spore, end, turn_seconds), F64(turn_seconds))
+  (scored, over) = (time_of_goal(spore, end.name, turn_seconds), F64(turn_seconds))
   glow = of_class(window.draw([spore], 1, turn_seconds), "{end.name}-goal")[0]
   opacity = track(glow, "opacity")
   expect opacity.at((scored - 1e-6) / over) == [0.0] and opacity.at((scored + 1e-6) / over)[0] > 0
@@ -112,7 +104,7 @@ test "as painted, each net stands behind its posts" {
 // Judges the glow by the painted mushrooms alone.
 fn expect_each_half_in_its_scorers_color(spore: Spore, end: End) {
   picture = Scene(window.draw([spore], 1))
-  scored = time_of_goal(spore, end)
+  scored = time_of_goal(spore, end.name)
   line = if end is :left { 0.0 } else { 105_000.0 }
 
   // Of two that burst out a millimeter inside a post, one is past it within this microsecond.
@@ -149,8 +141,6 @@ test "that holds for a shared goal, and for a first touch at a post" {
   for end in End.all { expect_each_half_in_its_scorers_color(spore, end) }
 }
 
-fn lightness(color: Str) -> F64 { (colors.parse(color) else panic("not a color")).to_oklab().0 }
-
 test "as painted, a ruby glow mixes no red into the grass, and is paler than a ruby cap" {
   glow = Scene(window.draw([Spore.from_seed(12)], 1)).named("ruby-blaze")
   lit = glow.filter(shape => shape.is_named("left-goal"))
@@ -179,7 +169,7 @@ fn expect_a_football_for_each_goal_that_counts(spores: Spores, turn_seconds: Tur
 
     for i, spore in spores {
       counts = spores.size > 1 and model.ends_that_count(spore).has(end.name)
-      (scored, over) = (starts[i] + time_of_goal(spore, end, turn_seconds), starts[i + 1])
+      (scored, over) = (starts[i] + time_of_goal(spore, end.name, turn_seconds), starts[i + 1])
 
       // Times are written to within a microsecond, so the turn before has faded by then.
       for seconds in [starts[i] + 1e-6, scored - 0.001, scored + 0.05, scored + 1, over - 0.5] {

@@ -1,10 +1,8 @@
 import ./model { Place, apart }
-import ./player { Track, attribute, of_class, track, tracks }
+import ./player { Track, attribute, lightness, of_class, track, tracks }
 import ./sheets { Band }
 import ./spore { Spore }
 import ./window
-
-fn lightness(color: Str) -> F64 { (colors.parse(color) else panic("not a color")).to_oklab().0 }
 
 fn radius_at_key(fill: Track, index: Int) -> F64 { (fill.times[index] * fill.seconds - 1) * 6000 }
 
@@ -22,7 +20,7 @@ fn brightest_radius(fill: Track) -> F64 {
 const sliver: F64 = 100
 
 fn expect_light_to_keep_to_what_shows(spore: Spore, seed: Int) {
-  center = Place { x: F64(spore.x), y: F64(spore.y) }
+  center = model.place_of(spore)
   for pane in sheets.panes(window.draw([spore], seed)) {
     fill = pane.fill else {
       expect not pane.shows_in(Band { center }, sliver)
@@ -66,7 +64,7 @@ test "that holds for a spore on the chalk, on the lead or in a goalmouth" {
 }
 
 test "each pane is at its brightest while the ring is on it" (spore: Spore, seed: Int) {
-  center = Place { x: F64(spore.x), y: F64(spore.y) }
+  center = model.place_of(spore)
   for pane in of_class(draw(Schedule([spore]), seed), "pane") {
     // The tests above check that a pane that never lights shows no green.
     if tracks(pane).is_empty() { continue }

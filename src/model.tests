@@ -5,6 +5,8 @@ import ./spore { Spore }
 
 pub data Place { x: F64, y: F64 }
 
+pub fn place_of(spore: Spore) -> Place { Place { x: F64(spore.x), y: F64(spore.y) } }
+
 pub fn apart(a: Place, b: Place) -> F64 { (a.x - b.x).hypot(a.y - b.y) }
 
 // A line along or across the pitch, as a box with no thickness.
@@ -44,7 +46,7 @@ const circles: List<Circle> = [
 
 // Returns every point where a ring of this radius crosses the chalk.
 pub fn crossings(spore: Spore, radius: F64) -> List<Place> {
-  (x, y) = (F64(spore.x), F64(spore.y))
+  Place { x, y } = place_of(spore)
   var found = List<Place>()
 
   // If the ring misses, a square root is NaN, and so the place fails its comparisons.
@@ -189,6 +191,11 @@ pub fn squared_gap(spore: Spore, end: Str) -> Int {
   along = if end == "left" { spore.x } else { 105_000 - spore.x }
   across = max((spore.y - 34_000).abs() - 3660, 0)
   along * along + across * across
+}
+
+// Returns how many seconds into its turn a spore's ring gets between an end's posts.
+pub fn time_of_goal(spore: Spore, end: Str, turn_seconds: TurnSeconds? = none) -> F64 {
+  1 + F64(squared_gap(spore, end)).sqrt() / 6000 / haste(spore, turn_seconds)
 }
 
 pub fn ends_that_count(spore: Spore) -> List<Text> {

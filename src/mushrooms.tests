@@ -42,7 +42,7 @@ fn Replay.on_show(self, progress: F64) -> List<Place> {
 
 // Looks at every step of every mushroom: at its start, and at three moments on the way.
 fn Replay.expect_on_ring_and_chalk(self) {
-  center = Place { x: F64(@spore.x), y: F64(@spore.y) }
+  center = model.place_of(@spore)
   for actor in @actors {
     times = actor.motion.times
     for i in 1..times.size {
@@ -179,8 +179,7 @@ test "as painted, a toadstool stands upright with its foot on each crossing" (sp
       expect stem.strength("fill", seconds) == 1 and cap.strength("fill", seconds) == 1
 
       foot = stem.place(0, 0, seconds)
-      expect apart(foot, Place { x: F64(spore.x), y: F64(spore.y) })
-        .is_near((seconds - 1) * 6000, 1)
+      expect apart(foot, model.place_of(spore)).is_near((seconds - 1) * 6000, 1)
       expect model.off_chalk(foot) <= 1
       nearest = crossings.find_min_by(place => apart(place, foot)) else panic("one too many")
       expect apart(crossings.remove(nearest), foot) < 200

@@ -1,4 +1,5 @@
 // A small SVG player. Tests use it to see what a viewer would, from the finished file alone.
+import colors
 
 // Returns an attribute of the first tag that has it.
 pub fn attribute(markup: Str, name: Str) -> Text {
@@ -19,6 +20,9 @@ pub fn unprefixed(picture: Str) -> Text {
 pub fn numbers(text: Str) -> List<F64> {
   text.split(',').map(part => part.to_float() else panic("{part} isn't a number"))
 }
+
+// Returns how light a color looks, from 0 to 1.
+pub fn lightness(color: Str) -> F64 { (colors.parse(color) else panic("not a color")).to_oklab().0 }
 
 pub data Track {
   name: Text,

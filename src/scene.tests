@@ -111,6 +111,13 @@ pub fn Shape.is_named(self, name: Str) -> Bool {
   })
 }
 
+// A trail and a spore have no name, so they're known by a gradient and by a radius.
+pub fn Scene.trails(self) -> List<Shape> {
+  @shapes.filter(shape => (shape.get("stroke", 0) else "").ends_with("-wake)"))
+}
+
+pub fn Shape.is_spore(self) -> Bool { @get("r", 0) == "560" }
+
 pub fn Shape.tag(self) -> Text { @lineage[@lineage.size - 1].tag }
 
 // Returns an attribute's value this long after the picture was opened.

@@ -1,5 +1,5 @@
 // Plays matches, and compares each turn with its spore's window alone, which other files test.
-import ./model { Place, apart }
+import ./model { apart }
 import ./player { Track, attribute, of_class, tracks, unprefixed }
 import ./scene { Scene, Shape }
 import ./window
@@ -20,13 +20,11 @@ fn rings_on_grass(picture: Scene, seconds: F64) -> List<Shape> {
   })
 }
 
-fn is_spore(shape: Shape) -> Bool { shape.get("r", 0) == "560" }
-
 // Returns all that comes and goes in a turn and is on show, but for the trails and the panes.
 fn on_show(picture: Scene, seconds: F64) -> List<Shape> {
   kinds = ["mushroom", "flash", "puff", "left-goal", "right-goal"]
   rings_on_grass(picture, seconds) + picture.shapes.filter(shape => {
-    (is_spore(shape) or kinds.any(kind => shape.is_named(kind)))
+    (shape.is_spore() or kinds.any(kind => shape.is_named(kind)))
       and shape.strength("fill", seconds) > 0
   })
 }
@@ -84,7 +82,7 @@ test "no ring but its own is on the grass in a turn, and none as the next spore 
     for hundredth in 1..100 {
       seconds = starts[i] + (starts[i + 1] - starts[i]) * F64(hundredth) / 100
       for thread in rings_on_grass(picture, seconds) {
-        expect thread.center(seconds) == Place { x: F64(spore.x), y: F64(spore.y) }
+        expect thread.center(seconds) == model.place_of(spore)
       }
     }
   }
@@ -161,9 +159,8 @@ test "the glass is cut once, and each ring lights it as it would alone" {
 
 // Returns each trail's outline and the gradient that colors it.
 fn trails(picture: Scene) -> List<(Text?, Frozen<scene.Element>)> {
-  picture.shapes.filter_map(shape => {
-    paint = try shape.get("stroke", 0)
-    if not paint.ends_with("-wake)") { return none }
+  picture.trails().map(shape => {
+    paint = shape.get("stroke", 0) else panic("a trail is a stroke")
     (shape.get("d", 0), picture.by_id[paint.trim_prefix("url(#").trim_suffix(")")])
   })
 }
@@ -190,7 +187,7 @@ test "each turn's ring and trails are painted for as long as that ring grows, an
   (picture, starts) =
     (Scene(window.draw(spores, 1, turn_seconds)), model.starts(spores, turn_seconds))
   threads = picture.named("ring").chunks(4).list()
-  wakes = picture.shapes.filter(shape => (shape.get("stroke", 0) else "").ends_with("-wake)"))
+  wakes = picture.trails()
   for i, spore in spores {
     (landed, grown) = (starts[i] + 1, min(starts[i] + model.usual_seconds(spore), starts[i + 1]))
     for shape in threads[i] + wakes[2 * i..2 * i + 2] {

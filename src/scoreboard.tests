@@ -71,10 +71,9 @@ fn scores_at(numbers: [Shape], seconds: F64) -> List<(Text, F64)> {
 fn reported(spores: Spores, turn_seconds: TurnSeconds?) -> List<(F64, Text)> {
   var times = List<F64>()
   for i, spore in spores {
-    landing = model.starts(spores, turn_seconds)[i] + 1
-    pace = 6000 * model.haste(spore, turn_seconds)
+    start = model.starts(spores, turn_seconds)[i]
     for end in model.ends_that_count(spore) {
-      times.push(landing + F64(model.squared_gap(spore, end)).sqrt() / pace)
+      times.push(start + model.time_of_goal(spore, end, turn_seconds))
     }
   }
 

@@ -44,8 +44,7 @@ test "trails keep up with the ring, and have left the pitch when the loop ends" 
 
 test "as painted, the trail under each mushroom is its own color" (spore: Spore) {
   picture = Scene(window.draw([spore], 1))
-  trails = picture.shapes.filter(shape => (shape.get("stroke", 0) else "").ends_with("-wake)"))
-  traced = trails.map(trail => (picture.team_of(trail, "stroke"), trail.trace(400, 0)))
+  traced = picture.trails().map(trail => (picture.team_of(trail, "stroke"), trail.trace(400, 0)))
   for seconds in [4.382, 8.382, 11.382] {
     for (foot, team) in picture.mushrooms(seconds) {
       expect traced.any(
@@ -63,7 +62,7 @@ test "as painted, a flash or a puff starts when the ring gets to it, and stays t
     expect not appearances(shape).is_empty()
     for seconds in appearances(shape) {
       place = shape.place(0, 0, seconds + 0.001)
-      reached = 1 + apart(place, Place { x: F64(spore.x), y: F64(spore.y) }) / 6000
+      reached = 1 + apart(place, model.place_of(spore)) / 6000
       expect model.off_chalk(place) <= 1
       expect shape.strength("fill", reached - 0.001) == 0
         and shape.strength("fill", reached + 0.001) == 1

@@ -1,5 +1,5 @@
 import ./geometry { distance, point }
-import ./model { Place, apart }
+import ./model { apart }
 import ./player { attribute, of_class, track, tracks, unprefixed }
 import ./ring { Ring }
 import ./scene { Bounds, Scene }
@@ -45,7 +45,7 @@ test "as painted, the ring is a circle around the spore, and shows on all of the
   spore: Spore,
 ) {
   picture = Scene(draw([spore], 1))
-  center = Place { x: F64(spore.x), y: F64(spore.y) }
+  center = model.place_of(spore)
   threads = picture.named("ring")
   for seconds in [1.5, 8.0, 15.9] {
     expect threads.any(
@@ -97,16 +97,16 @@ test "as painted, the spore lands at the ring's center, on panes that lie where 
   spore: Spore,
 ) {
   picture = Scene(draw([spore], 1))
-  center = Place { x: F64(spore.x), y: F64(spore.y) }
-  [landed] = picture.shapes.filter(shape => shape.get("r", 0) == "560") else panic("one spore")
+  center = model.place_of(spore)
+  [landed] = picture.shapes.filter(shape => shape.is_spore()) else panic("one spore")
   expect landed.center(1.001) == center and landed.strength("fill", 1.001) == 1
   expect landed.strength("fill", 0) == 0
   expect picture.named("pane").all(pane => pane.place(center.x, center.y, 0) == center)
 }
 
 test "as painted, the falling spore is solid, pale and larger than it lands" (spore: Spore) {
-  [falling] = Scene(draw([spore], 1)).shapes.filter(shape => shape.get("r", 0) == "560")
-    else panic("one spore")
+  [falling] =
+    Scene(draw([spore], 1)).shapes.filter(shape => shape.is_spore()) else panic("one spore")
   expect falling.get("fill", 0) == "#fffde6"
   for seconds in [0.11, 0.3, 0.5, 0.8] {
     expect falling.strength("fill", seconds) == 1 and falling.strength("stroke", seconds) == 1
