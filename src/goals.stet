@@ -1,16 +1,9 @@
-// Decides who scores, and draws the nets and their glow.
-import ./animation { at_radius, at_time }
-import ./geometry { Point, bearing, point }
-import ./ornaments
-import ./palette { lead, net_lead }
-import ./pitch { End, half_goal_width, net_depth }
+// Decides who scores, and which goals count.
+import ./geometry { Point }
+import ./pitch { End }
 import ./ring { Ring }
 import ./schedule { Schedule, Turn }
-import ./svg
 import ./teams { Mushroom, Team }
-
-// A glow fades for this long at the end of its turn, whatever the pace of play.
-const fade_seconds: F64 = 7.0 / 6
 
 // A goal as it's lit: when that is, by the ring's radius and in the loop, and its halves' colors.
 pub data Goal { end: End, radius: F64, time: F64, upper: Team, lower: Team }
@@ -58,7 +51,8 @@ spec fn is_reached_before(turn: Turn, end: End, radius: F64) -> Bool {
   }
 }
 
-fn lit(turn: Turn, end: End) -> Goal {
+// Returns an end's goal as it's lit in a turn, whether or not it counts.
+pub fn lit(turn: Turn, end: End) -> Goal {
   claim result.end == end and is_reached_at(turn, end, result.radius)
   claim not is_reached_before(turn, end, result.radius)
 
@@ -108,110 +102,4 @@ fn is_in_goal(end: End, mushroom: Mushroom) -> Bool {
 // The measurements are from the Laws of the Game, and not from pitch.stet.
 spec fn is_between_posts(end: End, place: Point) -> Bool {
   place.x == (if end is :left { 0.0 } else { 105_000.0 }) and 30_340 <= place.y <= 37_660
-}
-
-pub fn draw(plan: Schedule) -> Text {
-  """
-    <defs>
-    {ruby_blaze()}
-    {amber_blaze()}
-    </defs>
-    {End.all.map(end => draw_end(plan, end)).join("\n")}
-    """
-}
-
-// A goal is drawn with the middle of its line at the origin, and the pitch to the right.
-fn draw_end(plan: Schedule, end: End) -> Text {
-  net = "x=\"{-net_depth}\" y=\"{-half_goal_width}\" width=\"{net_depth}\" height=\"{2 * half_goal_width}\""
-  """
-    <g transform="translate({svg.pair(end.at(0, 0))}) scale({end.inward},1)">
-    <rect {net} fill="#7d9c9a"/>
-    {plan.turns.map(turn => glow(plan, turn, end)).join("\n")}
-    <path d="{mesh()}" fill="none" stroke="{lead}" stroke-width="130"/>
-    <rect {net} fill="none" stroke="{lead}" stroke-width="{net_lead}"/>
-    {plan.turns.map(turn => football(plan, turn, end)).join("")}</g>
-    """
-}
-
-fn glow(plan: Schedule, turn: Turn, end: End) -> Text {
-  goal = lit(turn, end)
-  halves = "<use href=\"#{goal.upper.name}-blaze\" transform=\"scale(1,-1)\"/><use href=\"#{goal.lower.name}-blaze\"/>"
-  "<g class=\"{end.name}-goal\" opacity=\"0\">{while_glowing(plan, turn, goal)}{halves}</g>"
-}
-
-// Returns a line that puts a ball in the net, or nothing if this goal has none in this turn.
-fn football(plan: Schedule, turn: Turn, end: End) -> Text {
-  if not plan.is_match { return "" }
-  goal = that_count(turn).first_where(counted => counted.end == end) else return ""
-  place = "translate({-net_depth / 2 - 150},0) scale(0.56)"
-  ball = "<g transform=\"{place}\" stroke=\"{lead}\">{ornaments.football(point(0, 0))}</g>"
-  "<g class=\"football\" opacity=\"0\">{while_glowing(plan, turn, goal)}{ball}</g>\n"
-}
-
-fn while_glowing(plan: Schedule, turn: Turn, goal: Goal) -> Text {
-  over = F64(turn.end())
-  animation.tween(plan, "opacity", [
-    at_radius(turn, goal.radius, "0"),
-    at_radius(turn, goal.radius + 900, "1"),
-    at_time(over - fade_seconds, "1"),
-    at_time(over, "0"),
-  ])
-}
-
-// A blaze is the lower half of a glowing goal. Amber's is a pool of light, rays over the pitch, and
-// the net itself.
-fn amber_blaze() -> Text {
-  tones = palette.tones(:amber)
-  var rays = ""
-  for i in 0..6 {
-    way = bearing((F64(i) + 0.5) / 24)
-    tip = way * if i % 2 == 0 { 17_000 } else { 13_000 }
-    rays.add(
-      "M0,0L{svg.pair(tip + way.perpendicular() * 1100)} {svg.pair(tip - way.perpendicular() * 1100)}Z"
-    )
-  }
-
-  """
-    <radialGradient id="amber-light" gradientUnits="userSpaceOnUse" cx="0" cy="0" r="15000">
-    <stop offset="0.1" stop-color="{tones.bright}"/><stop offset="0.4" stop-color="{tones.body}" stop-opacity="0.8"/><stop offset="1" stop-color="{tones.body}" stop-opacity="0"/>
-    </radialGradient>
-    <g id="amber-blaze" fill="url(#amber-light)">
-    <rect x="{-pitch.apron}" width="{15_000 + pitch.apron}" height="15000" fill-opacity="0.6"/>
-    <path d="{rays}"/>
-    <rect x="{-net_depth}" width="{net_depth}" height="{half_goal_width}"/>
-    </g>
-    """
-}
-
-// Red light over green glass makes brown, so ruby's blaze has no pool. Its rays are solid splinters
-// with clear grass between them, and are paler than a cap, so that a mushroom stands out.
-fn ruby_blaze() -> Text {
-  rays = List.filled_by(6, i => {
-    way = bearing((F64(i) + 0.5) / 24)
-    (tip, aside) = (way * if i % 2 == 0 { 14_000 } else { 10_500 }, way.perpendicular() * 450)
-    svg.polygon([point(0, 0), tip / 2 + aside, tip, tip / 2 - aside])
-  })
-
-  """
-    <g id="ruby-blaze" fill="{palette.tones(:ruby).bright}">
-    <path d="{rays.join("")}"/>
-    <rect x="{-net_depth}" width="{net_depth}" height="{half_goal_width}"/>
-    </g>
-    """
-}
-
-// The net is leaded in diamonds, two deep and four wide.
-fn mesh() -> Text {
-  var zigzags = ""
-  for row in 0..8 {
-    (near, far) = if row % 2 == 0 { (row, row + 1) } else { (row + 1, row) }
-    corners = List.filled_by(5, column => {
-      across = F64(if column % 2 == 0 { near } else { far })
-      svg.pair(point(-net_depth * F64(column) / 4, half_goal_width * (across / 4 - 1)))
-    })
-
-    zigzags.add("M{corners.join(" ")}")
-  }
-
-  zigzags
 }

@@ -1,4 +1,5 @@
 import ./model
+import ./nets
 import ./player { of_class }
 import ./spore { Spore }
 
@@ -11,7 +12,7 @@ fn plain_report(spores: Spores, turn_seconds: TurnSeconds? = none) -> Text {
     lines.add("spore {i + 1} at {spore}\n")
     usual = model.usual_seconds(spore).to_int() else panic("it's a whole number")
     (needed, given) = (usual - 1, min(usual, turn_seconds else usual) - 1)
-    alone = goals.draw(Schedule([spore]))
+    alone = nets.draw(Schedule([spore]))
     for end in model.ends_that_count(spore) {
       glow = of_class(alone, "{end}-goal")[0]
       colors = ["ruby", "amber"].filter(color => glow.contains("#{color}-"))

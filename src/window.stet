@@ -4,9 +4,9 @@ import sha256
 import ./animation { at_radius, transform, tween, while_growing }
 import ./border { margin }
 import ./full_time
-import ./goals
 import ./grass
 import ./mushrooms
+import ./nets
 import ./ornaments
 import ./palette { chalk_lead, chalk_white, lead }
 import ./pitch
@@ -28,7 +28,7 @@ pub fn draw(spores: Spores, seed: Int, turn_seconds: TurnSeconds? = none) -> Tex
     <desc>A fairy ring spreads over a stained glass football pitch, from {origins(spores)}.</desc>
     <rect x="{-margin}" y="{-margin}" width="{width}" height="{height}" fill="{lead}"/>
     {grass.draw(plan, seed)}
-    {goals.draw(plan)}
+    {nets.draw(plan)}
     {chalk()}
     {traces.draw(plan)}
     {widening_rings(plan)}
