@@ -1,9 +1,9 @@
 // Works out which of each pane can be seen, past other panes, the nets, the lead and the chalk.
 import ./convex { Boxed }
-import ./geometry { Point, Stroke, distance, point }
+import ./geometry { Point, Stroke, distance }
 import ./leading { Pane }
 import ./palette { chalk_lead, net_lead, pane_lead }
-import ./pitch { End, half_goal_width, net_depth }
+import ./pitch { End }
 
 // Curves are followed by straight sides, which could leave slivers where the picture has none. So
 // lead is taken to reach this much farther than it does, and green under 6 cm wide may be missed.
@@ -14,7 +14,7 @@ pub data Exposure { is_hidden: Bool, green: List<List<Point>> }
 
 // The panes are in order from the back to the front.
 pub fn of_each(panes: [Pane]) -> List<Exposure> {
-  (outlines, nets) = (panes.map(pane => pane.corners), End.all.map(end => net(end)))
+  (outlines, nets) = (panes.map(pane => pane.corners), End.all.map(end => end.net().corners()))
   glass = (outlines + nets).map(corners => Boxed(corners))
   leaded = outlines.map(corners => with_lead(corners, pane_lead))
     + nets.map(corners => with_lead(corners, net_lead))
@@ -29,13 +29,6 @@ pub fn of_each(panes: [Pane]) -> List<Exposure> {
 fn with_lead(corners: [Point], width: F64) -> Boxed { Boxed(convex.grown(corners, reach(width))) }
 
 fn reach(lead_width: F64) -> F64 { lead_width / 2 + overlap }
-
-fn net(end: End) -> List<Point> {
-  (middle, across) = (end.at(-net_depth / 2, 0), net_depth / 2)
-  [(-1.0, -1.0), (1.0, -1.0), (1.0, 1.0), (-1.0, 1.0)].map(
-    ((right, down)) => middle + point(right * across, down * half_goal_width)
-  )
-}
 
 // An arc is halved until its pieces are all but straight.
 fn chalk_strips(stroke: Stroke) -> List<Boxed> {

@@ -1,15 +1,18 @@
 // Paints the nets, the blaze of each goal that's lit, and a football in each that counts.
 import ./animation { at_radius, at_time }
-import ./geometry { bearing, point }
+import ./geometry { Extent, bearing, point }
 import ./goals { Goal }
 import ./ornaments
 import ./palette { lead, net_lead }
-import ./pitch { End, half_goal_width, net_depth }
+import ./pitch { End }
 import ./schedule { Schedule, Turn }
 import ./svg
 
 // A glow fades for this long at the end of its turn, whatever the pace of play.
 const fade_seconds: F64 = 7.0 / 6
+
+// A blaze lights this half of a net, and is flipped to light the other.
+const lower_half = Extent { low: pitch.net.at(0, 0.5), high: pitch.net.high }
 
 pub fn draw(plan: Schedule) -> Text {
   """
@@ -23,13 +26,12 @@ pub fn draw(plan: Schedule) -> Text {
 
 // A goal is drawn with the middle of its line at the origin, and the pitch to the right.
 fn draw_end(plan: Schedule, end: End) -> Text {
-  net = "x=\"{-net_depth}\" y=\"{-half_goal_width}\" width=\"{net_depth}\" height=\"{2 * half_goal_width}\""
   """
     <g transform="translate({svg.pair(end.at(0, 0))}) scale({end.inward},1)">
-    <rect {net} fill="#7d9c9a"/>
+    <rect {svg.rectangle(pitch.net)} fill="#7d9c9a"/>
     {plan.turns.map(turn => glow(plan, turn, end)).join("\n")}
     <path d="{mesh()}" fill="none" stroke="{lead}" stroke-width="130"/>
-    <rect {net} fill="none" stroke="{lead}" stroke-width="{net_lead}"/>
+    <rect {svg.rectangle(pitch.net)} fill="none" stroke="{lead}" stroke-width="{net_lead}"/>
     {plan.turns.map(turn => football(plan, turn, end)).join("")}</g>
     """
 }
@@ -44,7 +46,7 @@ fn glow(plan: Schedule, turn: Turn, end: End) -> Text {
 fn football(plan: Schedule, turn: Turn, end: End) -> Text {
   if not plan.is_match { return "" }
   goal = goals.that_count(turn).first_where(counted => counted.end == end) else return ""
-  place = "translate({-net_depth / 2 - 150},0) scale(0.56)"
+  place = "translate({pitch.net.at(0.5, 0.5).x - 150},0) scale(0.56)"
   ball = "<g transform=\"{place}\" stroke=\"{lead}\">{ornaments.football(point(0, 0))}</g>"
   "<g class=\"football\" opacity=\"0\">{while_glowing(plan, turn, goal)}{ball}</g>\n"
 }
@@ -79,7 +81,7 @@ fn amber_blaze() -> Text {
     <g id="amber-blaze" fill="url(#amber-light)">
     <rect x="{-pitch.apron}" width="{15_000 + pitch.apron}" height="15000" fill-opacity="0.6"/>
     <path d="{rays}"/>
-    <rect x="{-net_depth}" width="{net_depth}" height="{half_goal_width}"/>
+    <rect {svg.rectangle(lower_half)}/>
     </g>
     """
 }
@@ -96,7 +98,7 @@ fn ruby_blaze() -> Text {
   """
     <g id="ruby-blaze" fill="{palette.tones(:ruby).bright}">
     <path d="{rays.join("")}"/>
-    <rect x="{-net_depth}" width="{net_depth}" height="{half_goal_width}"/>
+    <rect {svg.rectangle(lower_half)}/>
     </g>
     """
 }
@@ -108,7 +110,7 @@ fn mesh() -> Text {
     (near, far) = if row % 2 == 0 { (row, row + 1) } else { (row + 1, row) }
     corners = List.filled_by(5, column => {
       across = F64(if column % 2 == 0 { near } else { far })
-      svg.pair(point(-net_depth * F64(column) / 4, half_goal_width * (across / 4 - 1)))
+      svg.pair(pitch.net.at(1 - F64(column) / 4, across / 8))
     })
 
     zigzags.add("M{corners.join(" ")}")

@@ -1,5 +1,5 @@
 // The markings of a full-size pitch, in millimeters from its top left corner.
-import ./geometry { Marking, Point, Stroke, point }
+import ./geometry { Extent, Marking, Point, Stroke, point }
 
 pub const length = 105_000
 pub const width = 68_000
@@ -20,8 +20,10 @@ pub data Area { depth: F64, half_width: F64 }
 
 pub const penalty_area = Area { depth: 16_500, half_width: 20_160 }
 pub const goal_area = Area { depth: 5500, half_width: 9160 }
-pub const half_goal_width: F64 = 3660
-pub const net_depth: F64 = 3400
+const half_goal_width: F64 = 3660
+
+// A goal's net, with the middle of the goal line at the origin, and the pitch to the right.
+pub const net = Extent { low: point(-3400, -half_goal_width), high: point(0, half_goal_width) }
 
 pub table End | inward: F64 {
   left        | 1
@@ -37,6 +39,11 @@ pub fn End.at(self, depth: F64, across: F64) -> Point {
 // Returns the goal line between the posts.
 pub fn End.goalmouth(self) -> Stroke {
   Stroke { from: @at(0, -half_goal_width), to: @at(0, half_goal_width) }
+}
+
+// Returns where on the grass this end's net stands.
+pub fn End.net(self) -> Extent {
+  Extent([@at(net.low.x, net.low.y), @at(net.high.x, net.high.y)])
 }
 
 pub fn End.penalty_arc(self) -> Stroke {

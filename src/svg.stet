@@ -1,6 +1,6 @@
 // The pieces of SVG syntax. Nothing is escaped, since a window holds only numbers and the
 // program's own words.
-import ./geometry { Point, Stroke, distance }
+import ./geometry { Extent, Point, Stroke, distance }
 
 // Writes a length to a tenth of a millimeter.
 pub fn number(value: F64) -> Text { "{value.round_to(1)}" }
@@ -13,6 +13,13 @@ pub fn prefix_ids(markup: Str, prefix: Str) -> Text {
     .replace(" id=\"", " id=\"{prefix}")
     .replace(" href=\"#", " href=\"#{prefix}")
     .replace("url(#", "url(#{prefix}")
+}
+
+// Returns the place and size of a `rect`. Its `y` is left out if it's 0, which is the default.
+pub fn rectangle(extent: Extent) -> Text {
+  (corner, size) = (extent.low, extent.high - extent.low)
+  top = if corner.y == 0 { "" } else { " y=\"{number(corner.y)}\"" }
+  "x=\"{number(corner.x)}\"{top} width=\"{number(size.x)}\" height=\"{number(size.y)}\""
 }
 
 // Returns the `d` of a closed shape, to the nearest millimeter.
