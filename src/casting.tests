@@ -1,12 +1,15 @@
 import ./geometry { point }
 
+type Figure = Int where 0 <= it <= 1
 type Step = Int where 0 <= it <= 8
+
+const both: List<Figure> = [0, 1]
 
 // A part's figure, when it starts, how long it lasts and where it stands.
 type Drawn = (Figure, Step, Step, Step)
 
 // Each part's script is its turn, and its place in that turn's list.
-fn numbered(turn: Int, drawn: [Drawn]) -> List<Part<(Int, Int)>> {
+fn numbered(turn: Int, drawn: [Drawn]) -> List<Part<Figure, (Int, Int)>> {
   List.filled_by(drawn.size, i => {
     (figure, start, length, x) = drawn[i]
     (from, until) = (50 * F64(start), 50 * F64(start + length))
@@ -19,7 +22,7 @@ test "every part is played once, by an actor that has its figure and is free" (
   second: List<Drawn>,
 ) {
   turns = [numbered(0, first), numbered(1, second)]
-  actors = cast(turns)
+  actors = cast(both, turns)
   played = actors.flat_map(parts => parts)
   expect played.sorted_by(part => part.script) == turns[0] + turns[1]
   for parts in actors {
@@ -47,10 +50,10 @@ test "every part is played once, by an actor that has its figure and is free" (
 
 test "parts that don't meet share an actor, and so do turns" {
   parts = numbered(0, [(0, 0, 1, 0), (1, 0, 1, 0), (0, 4, 1, 0), (1, 8, 1, 0)])
-  expect cast([parts, parts, parts]).map(played => played.size) == [6, 6]
+  expect cast(both, [parts, parts, parts]).map(played => played.size) == [6, 6]
 }
 
 test "a relay on each side of the pitch needs few actors, however long it goes on" {
   parts = numbered(0, [(0, 0, 1, 0), (0, 2, 1, 8), (0, 4, 1, 0), (0, 6, 1, 8), (0, 8, 1, 0)])
-  expect cast([parts]).size == 2
+  expect cast(both, [parts]).size == 2
 }

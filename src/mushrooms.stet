@@ -21,7 +21,7 @@ const tolerance: F64 = 0.4
 const figure_size: F64 = 7000
 
 pub fn draw(plan: Schedule) -> Text {
-  actors = casting.cast(plan.turns.map(turn => runners(turn)))
+  actors = casting.cast(Team.all, plan.turns.map(turn => runners(turn)))
   """
     <defs>
     {Team.all.map(team => figure(team)).join("\n")}
@@ -31,7 +31,7 @@ pub fn draw(plan: Schedule) -> Text {
 }
 
 // A mushroom's script is its places, from when it sets off until it arrives.
-type Runner = Part<List<Cue>>
+type Runner = Part<Team, List<Cue>>
 
 fn runners(turn: Turn) -> List<Runner> {
   proved require identical(turn.mushrooms.map(mushroom => mushroom.run), runs.find(turn.ring))
@@ -44,7 +44,7 @@ fn runner(turn: Turn, mushroom: Mushroom) -> Runner {
 
   stops = route(turn.ring, mushroom.run)
   Part {
-    figure: Int(mushroom.team),
+    figure: mushroom.team,
     from: stops[0].radius,
     until: stops[stops.size - 1].radius,
     extent: Extent(stops.map(stop => stop.place), figure_size / 2),
@@ -54,7 +54,7 @@ fn runner(turn: Turn, mushroom: Mushroom) -> Runner {
 
 // Between two runs, it moves unseen from the end of one to the start of the next.
 fn actor(plan: Schedule, parts: [Runner]) -> Text {
-  team = Team.all[parts[0].figure]
+  team = parts[0].figure
   spans = parts.map(one => (one.script[0].time, one.script[one.script.size - 1].time))
   show = animation.shown_during(plan, spans)
   move = animation.transform(plan, "translate", parts.flat_map(one => one.script))

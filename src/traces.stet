@@ -21,7 +21,7 @@ pub fn draw(plan: Schedule) -> Text {
     animation.while_growing(plan, turn, Team.all.map(team => trails(plan, turn, team)).join("\n"))
   })
 
-  actors = casting.cast(plan.turns.map(turn => sparks(turn)))
+  actors = casting.cast(Spark.all, plan.turns.map(turn => sparks(turn)))
   """
     {wakes.join("\n")}
     <defs>{flash()}{puff()}</defs>
@@ -30,7 +30,7 @@ pub fn draw(plan: Schedule) -> Text {
 }
 
 // Returns them in order of time, which takes the fewest actors.
-fn sparks(turn: Turn) -> List<Part<Script>> {
+fn sparks(turn: Turn) -> List<Part<Spark, Script>> {
   starts = turn.mushrooms.map(mushroom => mushroom.run.from)
   ends = turn.mushrooms.map(mushroom => mushroom.run.to)
   flashes = only_in(starts, ends).map(place => spark(turn, :flash, place))
@@ -66,7 +66,7 @@ fn trails(plan: Schedule, turn: Turn, team: Team) -> Text {
     """
 }
 
-fn spark(turn: Turn, kind: Spark, place: Point) -> Part<Script> {
+fn spark(turn: Turn, kind: Spark, place: Point) -> Part<Spark, Script> {
   start = turn.ring.radius_at(place)
   (soon, end) = (start + spark_life / 4, start + spark_life)
   script = Script {
@@ -85,11 +85,11 @@ fn spark(turn: Turn, kind: Spark, place: Point) -> Part<Script> {
   }
 
   // Sparks are all one color, so it doesn't matter which is in front, or how far they spread.
-  Part { figure: Int(kind), from: start, until: end, extent: Extent([place]), script }
+  Part { figure: kind, from: start, until: end, extent: Extent([place]), script }
 }
 
-fn actor(plan: Schedule, parts: [Part<Script>]) -> Text {
-  kind = Spark.all[parts[0].figure].name
+fn actor(plan: Schedule, parts: [Part<Spark, Script>]) -> Text {
+  kind = parts[0].figure.name
   move = transform(plan, "translate", parts.flat_map(part => part.script.place))
   fade = tween(plan, "opacity", parts.flat_map(part => part.script.opacity))
   spread = transform(plan, "scale", parts.flat_map(part => part.script.scale))
