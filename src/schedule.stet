@@ -101,7 +101,8 @@ pub fn Turn.time_at(self, radius: F64) -> F64 {
   F64(@start) + (radius - F64(first_radius)) / F64(speed)
 }
 
-// Returns an SVG id for something that each turn has one of.
+// Returns an SVG id for something that each turn has one of. The first turn's has no number, so
+// that a window of one spore, which has no turns to tell apart, has plain ids such as "ring".
 pub fn Turn.id(self, name: Str) -> Text {
   if @number == 1 { name } else { "turn{@number}-{name}" }
 }
