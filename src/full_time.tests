@@ -70,12 +70,12 @@ test "at full time every jewel that can be seen shines, in the color that the re
   expect_jewels_to_shine_for_the_winner([first] + others.first_items(8))
 }
 
-test "that holds for a win by either color, and for a draw" {
+test "the jewels shine for a win by either color, and for a draw" {
   (ruby, amber) = (Spore { x: 90_000, y: 20_000 }, Spore { x: 20_000, y: 10_000 })
   expect_jewels_to_shine_for_the_winner([each(ruby, amber), each(ruby, amber)])
 }
 
-test "that holds after a turn that hurries, and after one that rests" {
+test "the jewels shine for the winner after a turn that hurries, and after one that rests" {
   expect_jewels_to_shine_for_the_winner(copy model.nine_spores()[..2], each(10, 60))
 }
 

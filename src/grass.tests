@@ -48,16 +48,16 @@ test "a pane wakes as the ring reaches the green that shows of it, and peaks hal
   expect_light_to_keep_to_what_shows(spore, seed)
 }
 
-test "that holds for a pane that shows only a sharp tip beyond the rose" {
+test "a pane's light keeps to what shows when that's only a sharp tip beyond the rose" {
   expect_light_to_keep_to_what_shows(Spore { x: 0, y: 0 }, 54)
 }
 
-test "that holds for tips under the chalk and strips behind a net" {
+test "a pane's light keeps to what shows, and not to tips under the chalk or strips behind a net" {
   seed = each(22, 84, 367, 741)
   expect_light_to_keep_to_what_shows(Spore.from_seed(seed), seed)
 }
 
-test "that holds for a spore on the chalk, on the lead or in a goalmouth" {
+test "a pane's light keeps to what shows for a spore on the chalk, on the lead or in a goalmouth" {
   (x, y) =
     each((52_500, 34_000), (11_000, 34_000), (43_350, 34_000), (8250, 170), (105_000, 30_340))
   expect_light_to_keep_to_what_shows(Spore { x, y }, 1)
@@ -130,7 +130,7 @@ test "a pane beside the center circle doesn't light early for a tip that's under
   expect is_radius_at(waking_radius(fill), 6.8) and is_radius_at(brightest_radius(fill), 6.92)
 }
 
-test "nor does it peak late for one" {
+test "a pane beside the center circle doesn't peak late for a tip that's under the chalk" {
   fill = fill_at(Spore.from_seed(741), Place { x: 44_000, y: 39_000 }, 741)
   expect is_radius_at(brightest_radius(fill), 5.27)
 }

@@ -90,7 +90,7 @@ test "every mushroom is on the ring and the chalk, and every crossing has one" (
   game.expect_every_crossing_taken()
 }
 
-test "that holds for spores on the markings, or a millimeter off them" {
+test "mushrooms and crossings agree for spores on the markings, or a millimeter off them" {
   set_time_limit(120s)
   (x, y) = each(
     (52_500, 34_000),
@@ -109,7 +109,7 @@ test "that holds for spores on the markings, or a millimeter off them" {
   game.expect_every_crossing_taken()
 }
 
-test "that holds in every turn of a match" (spores: Spores) {
+test "mushrooms and crossings agree in every turn of a match" (spores: Spores) {
   set_time_limit(120s)
   for game in replays(spores) {
     game.expect_on_ring_and_chalk()
@@ -117,7 +117,7 @@ test "that holds in every turn of a match" (spores: Spores) {
   }
 }
 
-test "that holds in the ninth turn as in the first, however long the loop" {
+test "mushrooms and crossings agree in the ninth turn as in the first, however long the loop" {
   set_time_limit(120s)
   for game in replays(each(model.nine_spores(), List.filled(9, Spore { x: 1, y: 1 }))) {
     game.expect_on_ring_and_chalk()
@@ -125,7 +125,7 @@ test "that holds in the ninth turn as in the first, however long the loop" {
   }
 }
 
-test "that holds in the shortest turns and the longest, and where only some hurry" {
+test "mushrooms and crossings agree in the shortest turns, the longest, and where only some hurry" {
   set_time_limit(120s)
   for game in replays(model.nine_spores(), each(10, 21, 60)) {
     game.expect_on_ring_and_chalk()

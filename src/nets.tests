@@ -33,7 +33,7 @@ fn expect_to_glow_until_the_turn_ends(spore: Spore, end: End, turn_seconds: Turn
   expect opacity.at(1 - 1.1 / over)[0] < 1 and 0 < opacity.at(1 - 0.01 / over)[0] < 0.01
 }
 
-test "in a turn of any length, it glows until the last second or so" (
+test "in a turn of any length, a goal glows until the last second or so" (
   spore: Spore,
   end: End,
   turn_seconds: TurnSeconds,
@@ -41,7 +41,7 @@ test "in a turn of any length, it glows until the last second or so" (
   expect_to_glow_until_the_turn_ends(spore, end, turn_seconds)
 }
 
-test "that holds for the latest goals, in the shortest turn and the longest" {
+test "even the latest goal glows until the last second or so, in the shortest turn and the longest" {
   spore = Spore { x: 0, y: each(0, 30_340, 34_000) }
   expect_to_glow_until_the_turn_ends(spore, :right, each(10, 60))
 }
@@ -98,7 +98,7 @@ test "as painted, each half of a goal glows in the color of the mushroom that li
   for end in End.all { expect_each_half_in_its_scorers_color(spore, end) }
 }
 
-test "that holds for a shared goal, and for a first touch at a post" {
+test "each half glows in its scorer's color in a shared goal, and after a first touch at a post" {
   spore = Spore { x: each(0, 11_000, 70_000), y: each(30_339, 30_340, 30_341, 34_000, 37_660) }
   for end in End.all { expect_each_half_in_its_scorers_color(spore, end) }
 }
@@ -151,11 +151,11 @@ test "as painted, a football shows in the net of a goal that counts, while it gl
   expect_a_football_for_each_goal_that_counts(spores)
 }
 
-test "that holds when both goals count, and for nine spores" {
+test "each goal that counts has its football in a match of nine, even when both count" {
   expect_a_football_for_each_goal_that_counts(model.nine_spores())
 }
 
-test "that holds in turns that hurry, and in turns that rest" {
+test "each goal that counts has its football in turns that hurry, and in turns that rest" {
   expect_a_football_for_each_goal_that_counts(model.nine_spores(), each(10, 21, 60))
 }
 

@@ -3,8 +3,8 @@ import ./nets
 import ./player { of_class }
 import ./spore { Spore }
 
-// Works the report out from the ticket's words, in whole numbers. The colors are those that each
-// goal glows in when its spore plays alone.
+// Works the report out from the model of the pitch, in whole numbers. The colors are those that
+// each goal glows in when its spore plays alone.
 fn plain_report(spores: Spores, turn_seconds: TurnSeconds? = none) -> Text {
   starts = model.starts(spores, turn_seconds)
   var lines = "", ruby = 0, amber = 0
@@ -37,14 +37,17 @@ test "the report agrees with a plain model" (spores: Spores) {
   expect write(spores) == plain_report(spores)
 }
 
-test "that holds for spores on the markings, or a millimeter off them" {
+test "the report agrees with the model for spores on the markings, or a millimeter off them" {
   set_time_limit(120s)
   for spores in model.awkward_spores().chunks(9) {
     expect write(copy spores) == plain_report(copy spores)
   }
 }
 
-test "that holds for turns of any length" (spores: Spores, turn_seconds: TurnSeconds) {
+test "the report agrees with the model for turns of any length" (
+  spores: Spores,
+  turn_seconds: TurnSeconds,
+) {
   set_time_limit(120s)
   expect write(spores, turn_seconds) == plain_report(spores, turn_seconds)
 }

@@ -60,7 +60,7 @@ test "as painted, a turn looks as its spore's window does alone, and shows nothi
   }
 }
 
-test "that holds all through a match of nine" {
+test "all through a match of nine, each turn looks as its spore's window does alone" {
   set_time_limit(120s)
   spores = model.nine_spores()
   (picture, starts) = (Scene(unprefixed(window.draw(spores, 1))), model.starts(spores))
@@ -125,7 +125,7 @@ test "a match gives a browser little more to do than one of its spores does alon
   expect_little_more_work_than_alone(spores, turn_seconds)
 }
 
-test "that holds for a match of nine" {
+test "a match of nine gives a browser little more to do than one spore" {
   expect_little_more_work_than_alone(model.nine_spores(), each(none, 10, 60))
 }
 

@@ -100,7 +100,7 @@ fn expect_to_follow_the_report(spores: Spores, turn_seconds: TurnSeconds? = none
   expect coming == "0-0" and 0.99 < nearly < 1
 }
 
-test "it shows just the goals that have counted so far, as the report does" (
+test "the scoreboard shows just the goals that have counted so far, as the report does" (
   first: Spore,
   others: Spores,
 ) {
@@ -110,7 +110,7 @@ test "it shows just the goals that have counted so far, as the report does" (
 
 const kickoff = Spore { x: 52_500, y: 34_000 }
 
-test "that holds for ties, for a goal as the spore lands, and for every score up to 18" {
+test "the scoreboard follows the report through ties, a goal as the spore lands and scores to 18" {
   set_time_limit(120s)
   expect_to_follow_the_report(
     each(
@@ -121,7 +121,7 @@ test "that holds for ties, for a goal as the spore lands, and for every score up
   )
 }
 
-test "that holds in turns that hurry, and in turns that rest" {
+test "the scoreboard follows the report in turns that hurry, and in turns that rest" {
   set_time_limit(120s)
   expect_to_follow_the_report(model.nine_spores(), each(10, 21, 60))
 }
@@ -145,7 +145,7 @@ test "each number is on its team's glass, and is 20 pixels tall in a window of 8
   }
 }
 
-test "it's in view, and clear of the chalk and of a mushroom on the touchline" {
+test "the scoreboard is in view, and clear of the chalk and of a mushroom on the touchline" {
   picture = Scene(window.draw(List.filled(9, Spore { x: 52_500, y: 0 }), 1))
   figures_on_show = picture.named("mushroom")
     .filter(shape => shape.tag() == "path" and shape.strength("fill", 3) > 0)

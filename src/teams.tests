@@ -41,7 +41,7 @@ test "a first touch brings a ruby and an amber, who keep their colors" (spore: S
   expect_colors_to_pass_on(spore)
 }
 
-test "colors pass on in the same way when events tie" {
+test "a first touch brings both colors, and they pass on, even when events tie" {
   for spore in model.awkward_spores() { expect_colors_to_pass_on(spore) }
 }
 

@@ -191,14 +191,17 @@ fn expect_to_keep_apart(one: Str, other: Str) {
   expect Set.of(ids_in(one)).intersection(Set.of(ids_in(other))).is_empty()
 }
 
-test "that holds for the same digits in other places, and for a --turn that changes no time" {
+test "windows share no id if they differ only in where a digit is, or by a --turn of usual length" {
   (spore, other) = (Spore { x: 1, y: 11 }, Spore { x: 11, y: 1 })
   expect_to_keep_apart(draw([spore], 1), draw([other], 1))
   expect_to_keep_apart(draw([spore], 1, 11), draw([spore], 111))
   expect_to_keep_apart(draw([spore], 1), draw([spore], 1, Ring(spore).seconds))
 }
 
-test "a match is one sound loop too" (spores: Spores, seed: Int) {
+test "a match loops as one, ends as it began, and has all that it refers to" (
+  spores: Spores,
+  seed: Int,
+) {
   set_time_limit(120s)
   picture = draw(spores, seed)
   expect_to_loop_together(picture, model.loop_seconds(spores))
@@ -206,7 +209,7 @@ test "a match is one sound loop too" (spores: Spores, seed: Int) {
   expect_links_to_lead_somewhere(picture)
 }
 
-test "so is a window whose turns have a chosen length" (
+test "a window whose turns have a chosen length loops as one, and ends as it began" (
   spores: Spores,
   seed: Int,
   turn_seconds: TurnSeconds,
