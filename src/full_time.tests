@@ -79,14 +79,14 @@ test "the jewels shine for the winner after a turn that hurries, and after one t
   expect_jewels_to_shine_for_the_winner(copy model.nine_spores()[..2], each(10, 60))
 }
 
-test "a window of one spore has no full time" (spore: Spore) {
-  expect not window.draw([spore], 1).contains("full-time")
-}
-
 test "no halo shows along the scoreboard's lower edge" {
   picture = Scene(window.draw([Spore { x: 20_000, y: 10_000 }, Spore { x: 11_000, y: 34_000 }], 1))
   for halo in picture.named("full-time").filter(shape => shape.tag() == "circle") {
     center = halo.center(45)
     expect center.y > 0 or (center.x - 52_500).abs() > 20_000 + halo.number("r", 45)
   }
+}
+
+test "a window of one spore has no full time" (spore: Spore) {
+  expect not window.draw([spore], 1).contains("full-time")
 }

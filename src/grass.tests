@@ -84,22 +84,6 @@ test "each pane is at its brightest while the ring is on it" (spore: Spore, seed
   }
 }
 
-test "no pane has anything inside it to inherit its changing color, which slows Chromium" {
-  for pane in of_class(draw(Schedule(model.nine_spores()), 1), "pane") {
-    expect pane.cut('>').0.ends_with("/")
-  }
-}
-
-test "there are many greens, and nothing but greens" (seed: Int) {
-  fills = of_class(draw(Schedule([Spore { x: 0, y: 0 }]), seed), "pane")
-    .map(pane => attribute(pane, "fill"))
-  expect Set.of(fills).size > 200
-  for fill in fills {
-    color = colors.parse(fill) else panic("not a color")
-    expect color.green() > color.red() and color.green() > color.blue()
-  }
-}
-
 // Returns the changing color of the pane that can be seen at a place.
 fn fill_at(spore: Spore, place: Place, seed: Int = 1) -> Track {
   [pane] = sheets.panes(window.draw([spore], seed)).filter(one => one.shows_at(place))
@@ -138,4 +122,20 @@ test "a pane beside the center circle doesn't peak late for a tip that's under t
 test "a pane behind a net doesn't light early for a strip that's under the lead" {
   fill = fill_at(Spore.from_seed(84), Place { x: -4200, y: 32_400 }, 84)
   expect is_radius_at(waking_radius(fill), 13)
+}
+
+test "no pane has anything inside it to inherit its changing color, which slows Chromium" {
+  for pane in of_class(draw(Schedule(model.nine_spores()), 1), "pane") {
+    expect pane.cut('>').0.ends_with("/")
+  }
+}
+
+test "there are many greens, and nothing but greens" (seed: Int) {
+  fills = of_class(draw(Schedule([Spore { x: 0, y: 0 }]), seed), "pane")
+    .map(pane => attribute(pane, "fill"))
+  expect Set.of(fills).size > 200
+  for fill in fills {
+    color = colors.parse(fill) else panic("not a color")
+    expect color.green() > color.red() and color.green() > color.blue()
+  }
 }

@@ -240,3 +240,8 @@ fn untimed(picture: Str) -> List<Text> {
 
   parts
 }
+
+test "choosing the length that a turn has anyway changes only the ids" (spore: Spore, seed: Int) {
+  expect unprefixed(window.draw([spore, spore], seed, Ring(spore).seconds))
+    == unprefixed(window.draw([spore, spore], seed))
+}

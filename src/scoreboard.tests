@@ -170,10 +170,6 @@ test "the scoreboard is in view, and clear of the chalk and of a mushroom on the
   )
 }
 
-test "a window of one spore has no scoreboard" (spore: Spore) {
-  expect not window.draw([spore], 1).contains("score")
-}
-
 test "there's a row of lamps, one for each spore, and only this turn's is lit" {
   spores: Spores = copy model.nine_spores()[..each(2, 3, 9)]
   turn_seconds: TurnSeconds? = each(none, 10, 60)
@@ -201,4 +197,8 @@ test "there's a row of lamps, one for each spore, and only this turn's is lit" {
   }
 
   expect lights[0].strength("fill", whistle + 2.999) > 0.99 and lights[0].strength("fill", 0) == 1
+}
+
+test "a window of one spore has no scoreboard" (spore: Spore) {
+  expect not window.draw([spore], 1).contains("score")
 }

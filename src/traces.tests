@@ -4,6 +4,47 @@ import ./scene { Scene, Shape }
 import ./spore { Spore }
 import ./window
 
+test "trails keep up with the ring, and have left the pitch when the loop ends" (spore: Spore) {
+  picture = window.draw([spore], 1)
+  wakes = of_class(picture, "wake")
+  expect wakes.size == 2
+  for wake in wakes {
+    expect track(wake, "r") == track(of_class(picture, "ring")[0], "r")
+    farthest = F64(max(spore.x, 105_000 - spore.x)).hypot(F64(max(spore.y, 68_000 - spore.y)))
+    expect track(wake, "fr").at(1)[0] > farthest + 1000
+  }
+}
+
+test "as painted, the trail under each mushroom is its own color" (spore: Spore) {
+  picture = Scene(window.draw([spore], 1))
+  traced = picture.trails().map(trail => (picture.team_of(trail, "stroke"), trail.trace(400, 0)))
+  for seconds in [4.382, 8.382, 11.382] {
+    for (foot, team) in picture.mushrooms(seconds) {
+      expect traced.any(
+        ((color, places)) => color == team and places.any(at => apart(at, foot) < 250)
+      )
+    }
+  }
+}
+
+test "as painted, a trail is strongest at the ring, and clear ahead of it and far behind" (
+  spore: Spore,
+) {
+  picture = Scene(player.unprefixed(window.draw([spore], 1)))
+  for team in Team.all {
+    wake = picture.by_id["{team.name}-wake"]
+    expect wake.get("gradientUnits", 0) == "userSpaceOnUse"
+    expect wake.get("cx", 0) == "{spore.x}" and wake.get("cy", 0) == "{spore.y}"
+    expect wake.get("fx", 0) is none and wake.get("fy", 0) is none
+
+    // A gradient's first and last stops go on beyond its ends.
+    stops = wake.children
+    (behind, at_ring, ahead) = (stops[0], stops[stops.size - 2], stops[stops.size - 1])
+    expect behind.get("stop-opacity", 0) == "0" and ahead.get("stop-opacity", 0) == "0"
+    expect at_ring.get("offset", 0) == "1" and at_ring.get("stop-opacity", 0) is none
+  }
+}
+
 // Returns the times at which a shape, or what it's a part of, starts to fade in.
 fn appearances(shape: Shape) -> List<F64> {
   [fade] = shape.lineage.flat_map(part => part.tracks).filter(found => found.name == "opacity")
@@ -31,29 +72,6 @@ test "a flash marks a first touch, a puff marks a meeting, and a junction has ne
   expect not (flashes + puffs).has(Place { x: 52_500, y: 24_850 })
 }
 
-test "trails keep up with the ring, and have left the pitch when the loop ends" (spore: Spore) {
-  picture = window.draw([spore], 1)
-  wakes = of_class(picture, "wake")
-  expect wakes.size == 2
-  for wake in wakes {
-    expect track(wake, "r") == track(of_class(picture, "ring")[0], "r")
-    farthest = F64(max(spore.x, 105_000 - spore.x)).hypot(F64(max(spore.y, 68_000 - spore.y)))
-    expect track(wake, "fr").at(1)[0] > farthest + 1000
-  }
-}
-
-test "as painted, the trail under each mushroom is its own color" (spore: Spore) {
-  picture = Scene(window.draw([spore], 1))
-  traced = picture.trails().map(trail => (picture.team_of(trail, "stroke"), trail.trace(400, 0)))
-  for seconds in [4.382, 8.382, 11.382] {
-    for (foot, team) in picture.mushrooms(seconds) {
-      expect traced.any(
-        ((color, places)) => color == team and places.any(at => apart(at, foot) < 250)
-      )
-    }
-  }
-}
-
 test "as painted, a flash or a puff starts when the ring gets to it, and stays there" (
   spore: Spore,
 ) {
@@ -69,24 +87,6 @@ test "as painted, a flash or a puff starts when the ring gets to it, and stays t
       expect shape.place(0, 0, reached + 0.699) == place
         and shape.strength("fill", reached + 0.701) == 0
     }
-  }
-}
-
-test "as painted, a trail is strongest at the ring, and clear ahead of it and far behind" (
-  spore: Spore,
-) {
-  picture = Scene(player.unprefixed(window.draw([spore], 1)))
-  for team in Team.all {
-    wake = picture.by_id["{team.name}-wake"]
-    expect wake.get("gradientUnits", 0) == "userSpaceOnUse"
-    expect wake.get("cx", 0) == "{spore.x}" and wake.get("cy", 0) == "{spore.y}"
-    expect wake.get("fx", 0) is none and wake.get("fy", 0) is none
-
-    // A gradient's first and last stops go on beyond its ends.
-    stops = wake.children
-    (behind, at_ring, ahead) = (stops[0], stops[stops.size - 2], stops[stops.size - 1])
-    expect behind.get("stop-opacity", 0) == "0" and ahead.get("stop-opacity", 0) == "0"
-    expect at_ring.get("offset", 0) == "1" and at_ring.get("stop-opacity", 0) is none
   }
 }
 

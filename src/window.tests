@@ -136,6 +136,28 @@ fn expect_to_end_as_it_began(picture: Str) {
   }
 }
 
+test "a match loops as one, ends as it began, and has all that it refers to" (
+  spores: Spores,
+  seed: Int,
+) {
+  set_time_limit(120s)
+  picture = draw(spores, seed)
+  expect_to_loop_together(picture, model.loop_seconds(spores))
+  expect_to_end_as_it_began(picture)
+  expect_links_to_lead_somewhere(picture)
+}
+
+test "a window whose turns have a chosen length loops as one, and ends as it began" (
+  spores: Spores,
+  seed: Int,
+  turn_seconds: TurnSeconds,
+) {
+  set_time_limit(120s)
+  picture = draw(spores, seed, turn_seconds)
+  expect_to_loop_together(picture, model.loop_seconds(spores, turn_seconds))
+  expect_to_end_as_it_began(picture)
+}
+
 test "everything that the picture refers to is in it, once" (spore: Spore) {
   expect_links_to_lead_somewhere(draw([spore], 1))
 }
@@ -196,33 +218,6 @@ test "windows share no id if they differ only in where a digit is, or by a --tur
   expect_to_keep_apart(draw([spore], 1), draw([other], 1))
   expect_to_keep_apart(draw([spore], 1, 11), draw([spore], 111))
   expect_to_keep_apart(draw([spore], 1), draw([spore], 1, Ring(spore).seconds))
-}
-
-test "a match loops as one, ends as it began, and has all that it refers to" (
-  spores: Spores,
-  seed: Int,
-) {
-  set_time_limit(120s)
-  picture = draw(spores, seed)
-  expect_to_loop_together(picture, model.loop_seconds(spores))
-  expect_to_end_as_it_began(picture)
-  expect_links_to_lead_somewhere(picture)
-}
-
-test "a window whose turns have a chosen length loops as one, and ends as it began" (
-  spores: Spores,
-  seed: Int,
-  turn_seconds: TurnSeconds,
-) {
-  set_time_limit(120s)
-  picture = draw(spores, seed, turn_seconds)
-  expect_to_loop_together(picture, model.loop_seconds(spores, turn_seconds))
-  expect_to_end_as_it_began(picture)
-}
-
-test "choosing the length that a turn has anyway changes only the ids" (spore: Spore, seed: Int) {
-  expect unprefixed(draw([spore, spore], seed, Ring(spore).seconds))
-    == unprefixed(draw([spore, spore], seed))
 }
 
 test "the description lists every spore" {
