@@ -1,12 +1,32 @@
-"""Drives Chromium through its debugging pipe, for scripts that need many frames or real time."""
+"""Drives Chromium through its debugging pipe. A script that starts it is skipped if it's missing."""
 import base64
 import fcntl
 import json
 import os
 import pathlib
+import select
 import shutil
 import subprocess
 import sys
+
+# Reports what a window has on show at each of some moments.
+PROBE = """(moments, selectors) => {
+  const svg = document.querySelector("svg"), all = selector => [...svg.querySelectorAll(selector)];
+  const opacities = selector => all(selector).map(one => +getComputedStyle(one).opacity);
+  svg.pauseAnimations();
+  return moments.map(seconds => {
+    svg.setCurrentTime(seconds);
+    const frame = {
+      radii: all(".ring").map(ring => ring.r.animVal.value),
+      places: all(".mushroom")
+        .filter(mushroom => getComputedStyle(mushroom).visibility == "visible")
+        .map(mushroom => mushroom.transform.animVal.getItem(0).matrix)
+        .map(matrix => [matrix.e, matrix.f]),
+    };
+    for (const name in selectors) frame[name] = opacities(selectors[name]);
+    return frame;
+  });
+}"""
 
 
 def window(options):
@@ -55,6 +75,7 @@ class Chromium:
 
     def receive(self):
         while b"\0" not in self.unread:
+            assert select.select([self.replies], [], [], 120)[0], "Chromium doesn't answer"
             more = os.read(self.replies, 1 << 20)
             assert more, "Chromium has quit"
             self.unread += more
@@ -70,7 +91,7 @@ class Chromium:
         return message["result"]
 
     def run(self, script):
-        result = self.call("Runtime.evaluate", expression=script, awaitPromise=True)
+        result = self.call("Runtime.evaluate", expression=script, awaitPromise=True, returnByValue=True)
         assert "exceptionDetails" not in result, result
         return result["result"].get("value")
 
@@ -87,6 +108,13 @@ class Chromium:
 
         # An SVG's clock only starts after the load event.
         self.run("new Promise(done => setTimeout(done))")
+
+    def frames_at(self, moments, **selectors):
+        """Returns, for each moment, the rings' "radii" and the visible mushrooms' "places".
+
+        Under each name in `selectors`, a frame also has the opacities of the elements that it selects.
+        """
+        return self.run(f"({PROBE})({json.dumps(moments)}, {json.dumps(selectors)})")
 
     def picture_at(self, seconds):
         """Stops every window at a time, and returns a PNG of the screen."""

@@ -4,40 +4,14 @@
 It reads nothing from the markup, so it sees what's in front, and what our own player gets wrong.
 """
 import math
-import os
-import pathlib
-import shutil
 import struct
-import subprocess
-import sys
 import zlib
+
+from chromium import Chromium, window
 
 # Lengths are in meters. The window reaches 10 beyond the pitch, and has 10 pixels to each.
 WIDTH, HEIGHT = 1250, 880
 SPORE, RADIUS, LOOP_SECONDS = (30, 34), 45, 19
-
-# This is the moment in the tenth loop when the ring has that radius.
-PAUSE = f"""
-<style>body {{ margin: 0 }} svg {{ display: block; width: {WIDTH}px }}</style>
-<script>
-onload = () => setTimeout(() => {{
-  const svg = document.querySelector("svg");
-  svg.pauseAnimations();
-  svg.setCurrentTime({9 * LOOP_SECONDS + 1 + RADIUS / 6});
-}});
-</script>
-"""
-
-
-def screenshot():
-    command = [os.environ["PROGRAM"], "--spore", "%d,%d" % SPORE]
-    page = pathlib.Path("page.html").resolve()
-    page.write_text("<!doctype html>" + subprocess.check_output(command, text=True) + PAUSE)
-    flags = ["--headless", "--no-sandbox", "--user-data-dir=profile", "--hide-scrollbars"]
-    flags += [f"--window-size={WIDTH},{HEIGHT + 200}", "--virtual-time-budget=1000"]
-    flags += ["--screenshot=shot.png"]
-    subprocess.run(["chromium", *flags, page.as_uri()], capture_output=True, timeout=120, check=True)
-    return pathlib.Path("shot.png").read_bytes()
 
 
 def rows_of(png):
@@ -87,11 +61,10 @@ def around(center, radius, degrees):
     return center[0] + radius * math.cos(turn), center[1] + radius * math.sin(turn)
 
 
-if not shutil.which("chromium"):
-    pathlib.Path(os.environ["SKIP_FILE"]).write_text("chromium isn't installed")
-    sys.exit()
-
-rows = rows_of(screenshot())
+# This is the moment in the tenth loop when the ring has grown to RADIUS.
+with Chromium(WIDTH, HEIGHT) as browser:
+    browser.open(window("--spore %d,%d" % SPORE))
+    rows = rows_of(browser.picture_at(9 * LOOP_SECONDS + 1 + RADIUS / 6))
 
 expect("white", "the ring", *(around(SPORE, RADIUS, degrees) for degrees in range(-40, 41, 10)))
 expect("white", "the halfway line", *((52.5, y) for y in range(18, 51, 2)))
